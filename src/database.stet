@@ -1,0 +1,26 @@
+// The tables, and the rules that the database keeps whichever route writes to them.
+import server/db
+import server/idempotency_sql
+
+pub type Migrations {}
+
+// At startup the server runs any of these that it hasn't run before. To change a table, add a step
+// at the end, and never edit one that has run.
+pub Migrations is db.Schema {
+  steps = [
+    db.app_id("2d36c9737032bc96"),
+    idempotency_sql.create_table,
+    db.step(
+      "create_account",
+      """
+        create table account (
+          id bigserial primary key,
+          role text not null check (role in ('customer', 'reseller', 'developer')),
+          email text check ((email is null) = (role = 'developer')),
+          token_hash bytea unique,
+          unique (email, role));
+        insert into account (role) values ('developer')
+        """,
+    ),
+  ]
+}

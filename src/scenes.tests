@@ -1,0 +1,32 @@
+// Helpers for the tests that run the real server beside an empty database, on a simulated network
+// and clock.
+import json
+import keys { FakeKeys }
+import server/db { Schema }
+import server/scenarios { Reply, TestClient, as_user }
+import server/test_db
+import ./database
+import ./main
+
+const admin_token: Str = "the developer's token for tests"
+
+// The test database accepts any client, so its password is empty.
+pub fn test_keys() -> FakeKeys {
+  FakeKeys.with_keys([("DATABASE_URL", "".bytes), ("ADMIN_TOKEN", admin_token.bytes)])
+}
+
+pub fn with_server(scene: fn()) { test_db.run(main.main, database.Migrations.steps, scene) }
+
+pub fn with_token(name: Str, token: Str) -> TestClient {
+  as_user(name).with_header("authorization", "Bearer {token}")
+}
+
+pub fn developer() -> TestClient { with_token("developer", admin_token) }
+
+pub fn is_conflict(reply: Reply, code: Str) -> Bool {
+  reply.status() == 409 and reply.text_at("code") == code
+}
+
+pub fn add_account(email: Str, role: Str) -> Reply {
+  developer().post("/accounts", json.object().put("email", email).put("role", role).finish())
+}
