@@ -5,7 +5,7 @@ import json { Json }
 import keys
 import sql { Row }
 import server/auth
-import server/http { Staff }
+import server/http { SignedIn, Staff }
 import server/row_ids
 import server/tables
 
@@ -16,18 +16,32 @@ pub type Role = customer | reseller | developer
 pub Role is Json
 pub Role is Row
 
+pub type User = SignedIn<Text>
 pub type Developer = Staff<Text>
 
 // The first migration adds this account.
 const developer_id: Str = "1"
 
-// The developer's token is a setting.
+data TokenOwner is Row { id: Int, role: Role }
+
+// The developer's token is a setting. Every other is stored, as its hash.
 pub fn sign_in(request: http.SignInRequest, admin_token: keys.Key) -> auth.SignIn<Text> {
   proof = auth.verify_key("ADMIN_TOKEN", request.bearer(), admin_token) catch e {
     return auth.key_unavailable(e)
   }
 
-  auth.by_proof_lookup(proof, _ => :found(copy developer_id, Int(Role.developer)))
+  if proof is not none {
+    return auth.by_proof_lookup(proof, _ => :found(copy developer_id, Int(Role.developer)))
+  }
+
+  auth.by_hash(request.bearer(), hash => {
+    owner = Accounts.whole().find_by_token<TokenOwner>("token_hash", hash) else return :unknown
+    :found("{owner.id}", Int(owner.role))
+  })
+}
+
+pub fn account_id(user: User) -> Int {
+  user.id.to_int() else panic("sign_in names each caller by their account's id")
 }
 
 // ## Accounts
@@ -43,4 +57,8 @@ pub Accounts is row_ids.Table {
 // Customers and resellers. The developer's own account can't be changed.
 pub fn accounts(_: Developer) -> sql.Writable<Accounts, sql.Everyone> {
   Accounts.rows().restrict_to("role <> 'developer'")
+}
+
+pub fn own_account(user: User) -> sql.Rows<Accounts> {
+  Accounts.rows().where("id = {account_id(user)}").read_only()
 }

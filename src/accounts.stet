@@ -1,16 +1,25 @@
-// The developer adds customers and resellers.
+// The developer adds customers and resellers, and hands out their tokens.
 import error
 import json { Json }
 import sql { Row }
 import unicode
 import server/account
-import server/db { Tx }
+import server/auth
+import server/db { Page, Tx }
 import server/http { Created }
+import server/owned
 import server/row_ids { Id }
 import server/verbs { Verbs }
-import ./access { Accounts, Developer, Role }
+import ./access { Accounts, Developer, Role, User }
 
-pub fn add_routes(edit router: http.Router<Text>) { router.change("POST /accounts", add_account) }
+pub fn add_routes(edit router: http.Router<Text>) {
+  router.change("POST /accounts", add_account)
+  router.read("GET /accounts", list_accounts)
+  router.read("GET /me", show_own_account)
+
+  // A token is never stored, so a retry can't be sent the same one. It gets a new one.
+  router.change("POST /accounts/:id/token", replace_token, key: :ignored)
+}
 
 pub type Email = Text where account.is_email(it), "must be an email address"
 
@@ -31,4 +40,25 @@ fn add_account(developer: Developer, edit tx: Tx, new: NewAccount) -> Created<Ac
     on conflict (email, role) do nothing returning *
     """)
   Created(added else fail error.conflict("that account already exists", code: "email_taken"))
+}
+
+data Filter is http.Query { email: Email? = none }
+
+fn list_accounts(developer: Developer, filter: Filter, paging: owned.Wanted<100>) -> Page<Account> {
+  var rows = access.accounts(developer).read_only()
+  if filter.email is some(email) { rows = rows.where("email = {stored_form(email)}") }
+  db.page<Account>(rows, "id", paging.page())
+}
+
+fn show_own_account(user: User) -> Account {
+  error.found(db.one<Account>("select * from {access.own_account(user)}"))
+}
+
+// The account's last token stops working.
+fn replace_token(developer: Developer, edit tx: Tx, id: Int) -> http.Response {
+  token = auth.new_token()
+  tx.must_change(
+    "update {access.accounts(developer)} set token_hash = {token.hash} where id = {id}"
+  )
+  http.json_with_token(201, "token", token)
 }

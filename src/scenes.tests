@@ -30,3 +30,16 @@ pub fn is_conflict(reply: Reply, code: Str) -> Bool {
 pub fn add_account(email: Str, role: Str) -> Reply {
   developer().post("/accounts", json.object().put("email", email).put("role", role).finish())
 }
+
+// Someone with an account and a token.
+pub data Person { id: Int, email: Text, client: TestClient }
+
+pub fn add_person(name: Str, role: Str) -> Person {
+  email = "{name}@example.com"
+  id = add_account(email, role).int_at("id")
+  token = developer().post("/accounts/{id}/token", "").text_at("token")
+  Person { id, email, client: with_token(name, token) }
+}
+
+pub fn add_customer(name: Str) -> Person { add_person(name, "customer") }
+pub fn add_reseller(name: Str) -> Person { add_person(name, "reseller") }
