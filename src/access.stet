@@ -62,3 +62,17 @@ pub fn accounts(_: Developer) -> sql.Writable<Accounts, sql.Everyone> {
 pub fn own_account(user: User) -> sql.Rows<Accounts> {
   Accounts.rows().where("id = {account_id(user)}").read_only()
 }
+
+// ## The catalog
+// Anyone who's signed in can read it, and only the developer can change it.
+
+pub type Plugins {}
+Plugins is tables.Shared { name = "plugin" }
+
+pub Plugins is row_ids.Table {
+  Key = Int
+  fn column() -> row_ids.Column { Plugins.whole().ids_in("id") }
+}
+
+pub fn plugins() -> sql.Rows<Plugins> { Plugins.rows().read_only() }
+pub fn editable_plugins(_: Developer) -> sql.Writable<Plugins, sql.Everyone> { Plugins.rows() }

@@ -22,5 +22,15 @@ pub Migrations is db.Schema {
         insert into account (role) values ('developer')
         """,
     ),
+    db.step(
+      "create_plugin",
+      """
+        create table plugin (
+          id bigserial primary key,
+          name text not null unique,
+          price_cents bigint not null check (price_cents >= 0),
+          status text not null check (status in ('promised', 'released', 'canceled')))
+        """,
+    ),
   ]
 }

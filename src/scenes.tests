@@ -7,6 +7,7 @@ import server/scenarios { Reply, TestClient, as_user }
 import server/test_db
 import ./database
 import ./main
+import ./titles { Status }
 
 const admin_token: Str = "the developer's token for tests"
 
@@ -43,3 +44,8 @@ pub fn add_person(name: Str, role: Str) -> Person {
 
 pub fn add_customer(name: Str) -> Person { add_person(name, "customer") }
 pub fn add_reseller(name: Str) -> Person { add_person(name, "reseller") }
+
+pub fn add_plugin(name: Str, price_cents: Int, status: Status = :released) -> Int {
+  body = json.object().put("name", name).put("price_cents", price_cents).put("status", status)
+  developer().post("/plugins", body.finish()).int_at("id")
+}
