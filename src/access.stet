@@ -76,3 +76,23 @@ pub Plugins is row_ids.Table {
 
 pub fn plugins() -> sql.Rows<Plugins> { Plugins.rows().read_only() }
 pub fn editable_plugins(_: Developer) -> sql.Writable<Plugins, sql.Everyone> { Plugins.rows() }
+
+pub type Bundles {}
+Bundles is tables.Shared { name = "bundle" }
+
+pub Bundles is row_ids.Table {
+  Key = Int
+  fn column() -> row_ids.Column { Bundles.whole().ids_in("id") }
+}
+
+pub fn bundles() -> sql.Rows<Bundles> { Bundles.rows().read_only() }
+pub fn editable_bundles(_: Developer) -> sql.Writable<Bundles, sql.Everyone> { Bundles.rows() }
+
+pub type BundlePlugins {}
+BundlePlugins is tables.Shared { name = "bundle_plugin" }
+
+pub fn bundle_plugins() -> sql.Rows<BundlePlugins> { BundlePlugins.rows().read_only() }
+
+pub fn editable_bundle_plugins(_: Developer) -> sql.Writable<BundlePlugins, sql.Everyone> {
+  BundlePlugins.rows()
+}

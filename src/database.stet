@@ -32,5 +32,19 @@ pub Migrations is db.Schema {
           status text not null check (status in ('promised', 'released', 'canceled')))
         """,
     ),
+    db.step(
+      "create_bundle",
+      """
+        create table bundle (
+          id bigserial primary key,
+          name text not null unique,
+          price_cents bigint not null check (price_cents >= 0));
+        create table bundle_plugin (
+          bundle_id bigint not null references bundle,
+          plugin_id bigint not null references plugin,
+          primary key (bundle_id, plugin_id));
+        create index bundle_plugin_by_plugin on bundle_plugin (plugin_id)
+        """,
+    ),
   ]
 }

@@ -10,12 +10,14 @@ import server/db { Db }
 import server/http
 import ./access { Role }
 import ./accounts
+import ./bundles
 import ./database
 import ./plugins
 
 fn add_routes(edit router: http.Router<Text>) {
   accounts.add_routes(edit router)
   plugins.add_routes(edit router)
+  bundles.add_routes(edit router)
   router.health("/healthz", () => true)
 }
 

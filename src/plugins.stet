@@ -10,7 +10,7 @@ import server/row_ids { Id }
 import server/verbs { Verbs }
 import ./access { Developer, Plugins, User }
 import ./money { Cents }
-import ./titles { Status }
+import ./titles { Status, Title }
 
 pub fn add_routes(edit router: http.Router<Text>) {
   router.change("POST /plugins", create_plugin)
@@ -56,4 +56,19 @@ fn change_plugin(developer: Developer, edit tx: Tx, id: Int, patch: http.Patch<D
   changed = Plugin { ..copy plugin, name: details.name, price_cents: details.price_cents }
   tx.save(access.editable_plugins(developer), plugin, changed)
   changed
+}
+
+// The plugins in one bundle or one sale.
+pub type PluginIds = List<Int>
+  where it.size <= 500 and Set.of(it).size == it.size, "must be at most 500 different ids"
+
+// Returns the titles in the order of their ids, so that odd cents don't depend on a request's
+// order.
+pub fn find_titles(edit tx: Tx, ids: PluginIds) -> List<Title> {
+  found = tx.all<Title>("select * from {access.plugins()} where id = any({ids}) order by id")
+  if found.size != ids.size {
+    fail error.bad_request("one of those plugins doesn't exist", code: "unknown_plugin")
+  }
+
+  found
 }

@@ -49,3 +49,9 @@ pub fn add_plugin(name: Str, price_cents: Int, status: Status = :released) -> In
   body = json.object().put("name", name).put("price_cents", price_cents).put("status", status)
   developer().post("/plugins", body.finish()).int_at("id")
 }
+
+pub fn add_bundle(name: Str, price_cents: Int, plugin_ids: List<Int>) -> Int {
+  body =
+    json.object().put("name", name).put("price_cents", price_cents).put("plugin_ids", plugin_ids)
+  developer().post("/bundles", body.finish()).int_at("id")
+}
