@@ -8,6 +8,7 @@ import server/auth
 import server/http { SignedIn, Staff }
 import server/row_ids
 import server/tables
+import server/verbs
 
 // ## Callers
 
@@ -16,7 +17,11 @@ pub type Role = customer | reseller | developer
 pub Role is Json
 pub Role is Row
 
+const reseller_rank = 1
+expect reseller_rank == Int(Role.reseller)
+
 pub type User = SignedIn<Text>
+pub type Seller = verbs.HasRole<Text, reseller_rank>  // A reseller or the developer.
 pub type Developer = Staff<Text>
 
 // The first migration adds this account.
@@ -44,6 +49,8 @@ pub fn account_id(user: User) -> Int {
   user.id.to_int() else panic("sign_in names each caller by their account's id")
 }
 
+fn role_of(user: User) -> Role { Role.all[user.role] }
+
 // ## Accounts
 
 pub type Accounts {}
@@ -57,6 +64,11 @@ pub Accounts is row_ids.Table {
 // Customers and resellers. The developer's own account can't be changed.
 pub fn accounts(_: Developer) -> sql.Writable<Accounts, sql.Everyone> {
   Accounts.rows().restrict_to("role <> 'developer'")
+}
+
+// A sale may be to any customer, or add one.
+pub fn buyers(_: Seller) -> sql.Writable<Accounts, sql.Everyone> {
+  Accounts.rows().restrict_to("role = 'customer'")
 }
 
 pub fn own_account(user: User) -> sql.Rows<Accounts> {
@@ -96,3 +108,39 @@ pub fn bundle_plugins() -> sql.Rows<BundlePlugins> { BundlePlugins.rows().read_o
 pub fn editable_bundle_plugins(_: Developer) -> sql.Writable<BundlePlugins, sql.Everyone> {
   BundlePlugins.rows()
 }
+
+// ## Purchases
+
+pub type Purchases {}
+
+Purchases is tables.Shared {
+  name = "purchase"
+  fixed = ["customer_id", "seller_id", "paid_cents"]
+}
+
+pub Purchases is row_ids.Table {
+  Key = Int
+  fn column() -> row_ids.Column { Purchases.whole().ids_in("id") }
+}
+
+pub fn visible_purchases(user: User) -> sql.Rows<Purchases> {
+  Purchases.rows().read_only().where(match role_of(user) {
+    :customer => "customer_id = {account_id(user)}"
+    :reseller => "seller_id = {account_id(user)}"
+    :developer => "true"
+  })
+}
+
+// The developer can act on any sale, and a reseller on their own.
+pub fn sales(seller: Seller) -> sql.Writable<Purchases, sql.Everyone> {
+  if role_of(seller.caller) is :developer { return Purchases.rows() }
+  Purchases.rows().restrict_to("seller_id = {account_id(seller.caller)}")
+}
+
+// ## The ledger
+// These have everyone's rows, so package.stet lets only ledger.stet call them.
+
+pub type Lines {}
+Lines is tables.Shared { name = "line" }
+
+pub fn all_lines() -> sql.Writable<Lines, sql.Everyone> { Lines.rows() }

@@ -8,9 +8,10 @@ import server/auth
 import server/db { Page, Tx }
 import server/http { Created }
 import server/owned
+import server/row
 import server/row_ids { Id }
 import server/verbs { Verbs }
-import ./access { Accounts, Developer, Role, User }
+import ./access { Accounts, Developer, Role, Seller, User }
 
 pub fn add_routes(edit router: http.Router<Text>) {
   router.change("POST /accounts", add_account)
@@ -40,6 +41,19 @@ fn add_account(developer: Developer, edit tx: Tx, new: NewAccount) -> Created<Ac
     on conflict (email, role) do nothing returning *
     """)
   Created(added else fail error.conflict("that account already exists", code: "email_taken"))
+}
+
+// Returns the customer's id.
+pub fn find_or_add_customer(edit tx: Tx, seller: Seller, email: Email) -> Int {
+  buyers = access.buyers(seller)
+  stored = stored_form(email)
+  if tx.one<Int>("select id from {buyers} where email = {stored}") is some(id) { return id }
+
+  row.required(
+    tx.execute_one<Int>(
+      "insert into {buyers} (email, role) values ({stored}, 'customer') returning id"
+    )
+  )
 }
 
 data Filter is http.Query { email: Email? = none }

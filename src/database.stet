@@ -1,5 +1,6 @@
 // The tables, and the rules that the database keeps whichever route writes to them.
 import server/db
+import server/db_rules
 import server/idempotency_sql
 
 pub type Migrations {}
@@ -46,5 +47,33 @@ pub Migrations is db.Schema {
         create index bundle_plugin_by_plugin on bundle_plugin (plugin_id)
         """,
     ),
+    db.step(
+      "create_purchase",
+      """
+        create table purchase (
+          id bigserial primary key,
+          customer_id bigint not null references account,
+          seller_id bigint not null references account,
+          reference text not null,
+          paid_cents bigint not null check (paid_cents >= 0),
+          sold_at timestamptz not null default now(),
+          unique (reference, seller_id));
+        create index purchase_by_customer on purchase (customer_id, id);
+        create index purchase_by_seller on purchase (seller_id, id);
+        create table line (
+          id bigserial primary key,
+          purchase_id bigint not null references purchase,
+          plugin_id bigint not null references plugin,
+          share_cents bigint not null check (share_cents >= 0),
+          unique (purchase_id, plugin_id));
+        create index line_by_plugin on line (plugin_id)
+        """,
+    ),
+    db_rules.always(
+      "shares_add_up",
+      "purchase",
+      "paid_cents = (select sum(share_cents) from line where purchase_id = purchase.id)",
+    ),
+    db_rules.on_update("line_is_final", "line", "false"),
   ]
 }

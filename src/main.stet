@@ -13,11 +13,13 @@ import ./accounts
 import ./bundles
 import ./database
 import ./plugins
+import ./purchases
 
 fn add_routes(edit router: http.Router<Text>) {
   accounts.add_routes(edit router)
   plugins.add_routes(edit router)
   bundles.add_routes(edit router)
+  purchases.add_routes(edit router)
   router.health("/healthz", () => true)
 }
 

@@ -55,3 +55,23 @@ pub fn add_bundle(name: Str, price_cents: Int, plugin_ids: List<Int>) -> Int {
     json.object().put("name", name).put("price_cents", price_cents).put("plugin_ids", plugin_ids)
   developer().post("/bundles", body.finish()).int_at("id")
 }
+
+pub fn sell(
+  seller: TestClient,
+  email: Str,
+  reference: Str,
+  plugin_ids: List<Int>,
+  paid_cents: Int,
+) -> Reply {
+  body = json.object()
+    .put("customer_email", email)
+    .put("reference", reference)
+    .put("plugin_ids", plugin_ids)
+    .put("paid_cents", paid_cents)
+  seller.post("/purchases", body.finish())
+}
+
+// Returns one number from each item of a list in the reply.
+pub fn column(reply: Reply, list: Str, field: Str) -> List<Int> {
+  List.filled_by(reply.int_at("{list}.size"), i => reply.int_at("{list}.{i}.{field}"))
+}

@@ -9,3 +9,17 @@ pub Status is Json
 pub Status is Row
 
 pub data Title is Row { id: Int, price_cents: Cents, status: Status }
+
+// An amount that's assigned to one title.
+pub data Share is Json { plugin_id: Int, cents: Cents }
+
+// Shares `total` among the titles, in proportion to their list prices.
+pub fn share_out(total: Cents, titles: [Title]) -> List<Share> {
+  require not titles.is_empty()
+  claim result.size == titles.size
+  claim every i in 0..titles.size { result[i].plugin_id == titles[i].id }
+  claim result.sum(share => share.cents) == total
+
+  amounts = money.split(total, titles.map(title => title.price_cents))
+  List.filled_by(titles.size, i => Share { plugin_id: titles[i].id, cents: amounts[i] })
+}

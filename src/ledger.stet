@@ -1,0 +1,30 @@
+// Reads and writes the lines of purchases. It reaches every customer's, so a handler first finds
+// the purchase or the customer through access.stet.
+import sql { Row }
+import server/db { Tx }
+import ./access
+import ./lines { Line }
+import ./money { Cents }
+import ./titles
+
+fn all_lines() -> sql.Rows<Line> {
+  """
+    select line.id, line.purchase_id, line.plugin_id, plugin.status, line.share_cents
+    from {access.all_lines()} join {access.plugins()} on plugin.id = line.plugin_id
+    """
+}
+
+pub fn lines_of_purchase(edit tx: Tx, purchase_id: Int) -> List<Line> {
+  tx.all<Line>("select * from {all_lines()} where purchase_id = {purchase_id} order by id")
+}
+
+data NewLine is Row { purchase_id: Int, plugin_id: Int, share_cents: Cents }
+
+pub fn add_lines(edit tx: Tx, purchase_id: Int, shares: [titles.Share]) {
+  _ = tx.insert_all(
+    access.all_lines(),
+    shares.map(share => {
+      NewLine { purchase_id, plugin_id: share.plugin_id, share_cents: share.cents }
+    }),
+  )
+}

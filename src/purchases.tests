@@ -1,0 +1,63 @@
+import keys
+import tasks
+import server/scenarios
+import ./scenes {
+  add_customer, add_plugin, add_reseller, column, developer, is_conflict, sell, test_keys,
+  with_server,
+}
+
+with scenarios
+with Keys, keys.KeyChecks = test_keys()
+
+test "what was paid is shared by list price, and a later price doesn't change that" {
+  with_server(() => {
+    (echo, tape) = (add_plugin("Echo", 10_000), add_plugin("Tape", 5_000, :promised))
+    id = sell(developer(), "ann@example.com", "order 1", [tape, echo], 10_000).int_at("id")
+    expect developer().patch("/plugins/{tape}", `{"price_cents":1}`).status() == 200
+
+    receipt = developer().get("/purchases/{id}")
+    expect column(receipt, "lines", "plugin_id") == [echo, tape]
+    expect column(receipt, "lines", "share_cents") == [6_667, 3_333]
+  })
+}
+
+test "a customer sees their purchases from every seller, and a reseller only their own sales" {
+  with_server(() => {
+    (ann, bo, shop) = (add_customer("ann"), add_customer("bo"), add_reseller("shop"))
+    echo = add_plugin("Echo", 10_000)
+    direct = sell(developer(), ann.email, "1", [echo], 10_000).int_at("id")
+    resold = sell(shop.client, "ANN@example.com", "1", [echo], 8_000).int_at("id")
+
+    expect column(ann.client.get("/purchases"), "items", "id") == [direct, resold]
+    expect column(shop.client.get("/purchases"), "items", "id") == [resold]
+    expect column(developer().get("/purchases?customer_id={ann.id}"), "items", "id")
+      == [direct, resold]
+    expect bo.client.get("/purchases?customer_id={ann.id}").int_at("items.size") == 0
+    expect bo.client.get("/purchases/{direct}").status() == 404
+    expect shop.client.get("/purchases/{direct}").status() == 404
+    expect sell(ann.client, ann.email, "2", [echo], 0).status() == 403
+  })
+}
+
+test "a sale that's reported twice at once, for a new customer, is recorded once" {
+  with_server(() => {
+    echo = add_plugin("Echo", 10_000)
+    replies = tasks.map_index(2, _ => sell(developer(), "ann@example.com", "1", [echo], 10_000))
+    expect replies.count(reply => reply.status() == 201) == 1
+    expect replies.count(reply => is_conflict(reply, "reference_taken")) == 1
+    expect developer().get("/purchases?reference=1").int_at("items.size") == 1
+    expect developer().get("/accounts").int_at("items.size") == 1
+  })
+}
+
+test "a bad sale leaves nothing behind" {
+  with_server(() => {
+    echo = add_plugin("Echo", 10_000)
+    expect sell(developer(), "ann@example.com", "1", [], 100).status() == 400
+    expect sell(developer(), "ann@example.com", "1", [echo, 99], 100).status() == 400
+    expect sell(developer(), "ann@example.com", "1", [echo], -1).status() == 400
+    expect sell(developer(), "ann@example.com", "", [echo], 100).status() == 400
+    expect developer().get("/purchases").int_at("items.size") == 0
+    expect developer().get("/accounts").int_at("items.size") == 0
+  })
+}
