@@ -71,6 +71,11 @@ pub fn buyers(_: Seller) -> sql.Writable<Accounts, sql.Everyone> {
   Accounts.rows().restrict_to("role = 'customer'")
 }
 
+pub fn visible_customers(user: User) -> sql.Rows<Accounts> {
+  rows = if role_of(user) is :developer { Accounts.rows().read_only() } else { own_account(user) }
+  rows.where("role = 'customer'")
+}
+
 pub fn own_account(user: User) -> sql.Rows<Accounts> {
   Accounts.rows().where("id = {account_id(user)}").read_only()
 }
@@ -139,6 +144,8 @@ pub fn sales(seller: Seller) -> sql.Writable<Purchases, sql.Everyone> {
 
 // ## The ledger
 // These have everyone's rows, so package.stet lets only ledger.stet call them.
+
+pub fn all_purchases() -> sql.Rows<Purchases> { Purchases.rows().read_only() }
 
 pub type Lines {}
 Lines is tables.Shared { name = "line" }

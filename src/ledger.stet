@@ -9,13 +9,21 @@ import ./titles
 
 fn all_lines() -> sql.Rows<Line> {
   """
-    select line.id, line.purchase_id, line.plugin_id, plugin.status, line.share_cents
-    from {access.all_lines()} join {access.plugins()} on plugin.id = line.plugin_id
+    select line.id, line.purchase_id, purchase.customer_id, line.plugin_id, plugin.status,
+      line.share_cents
+    from {access.all_lines()}
+    join {access.all_purchases()} on purchase.id = line.purchase_id
+    join {access.plugins()} on plugin.id = line.plugin_id
     """
 }
 
 pub fn lines_of_purchase(edit tx: Tx, purchase_id: Int) -> List<Line> {
   tx.all<Line>("select * from {all_lines()} where purchase_id = {purchase_id} order by id")
+}
+
+// Oldest first.
+pub fn lines_of_customer(edit tx: Tx, customer_id: Int) -> List<Line> {
+  tx.all<Line>("select * from {all_lines()} where customer_id = {customer_id} order by id")
 }
 
 data NewLine is Row { purchase_id: Int, plugin_id: Int, share_cents: Cents }

@@ -11,6 +11,7 @@ import server/http
 import ./access { Role }
 import ./accounts
 import ./bundles
+import ./customers
 import ./database
 import ./plugins
 import ./purchases
@@ -20,6 +21,7 @@ fn add_routes(edit router: http.Router<Text>) {
   plugins.add_routes(edit router)
   bundles.add_routes(edit router)
   purchases.add_routes(edit router)
+  customers.add_routes(edit router)
   router.health("/healthz", () => true)
 }
 

@@ -75,3 +75,8 @@ pub fn sell(
 pub fn column(reply: Reply, list: Str, field: Str) -> List<Int> {
   List.filled_by(reply.int_at("{list}.size"), i => reply.int_at("{list}.{i}.{field}"))
 }
+
+// Returns the ids of the plugins that a customer has.
+pub fn library(customer: Person) -> List<Int> {
+  column(customer.client.get("/customers/{customer.id}/plugins"), "plugins", "id")
+}
