@@ -51,6 +51,8 @@ pub fn account_id(user: User) -> Int {
 
 fn role_of(user: User) -> Role { Role.all[user.role] }
 
+pub fn is_developer(user: User) -> Bool { role_of(user) is :developer }
+
 // ## Accounts
 
 pub type Accounts {}
@@ -72,7 +74,7 @@ pub fn buyers(_: Seller) -> sql.Writable<Accounts, sql.Everyone> {
 }
 
 pub fn visible_customers(user: User) -> sql.Rows<Accounts> {
-  rows = if role_of(user) is :developer { Accounts.rows().read_only() } else { own_account(user) }
+  rows = if is_developer(user) { Accounts.rows().read_only() } else { own_account(user) }
   rows.where("role = 'customer'")
 }
 
@@ -138,7 +140,7 @@ pub fn visible_purchases(user: User) -> sql.Rows<Purchases> {
 
 // The developer can act on any sale, and a reseller on their own.
 pub fn sales(seller: Seller) -> sql.Writable<Purchases, sql.Everyone> {
-  if role_of(seller.caller) is :developer { return Purchases.rows() }
+  if is_developer(seller.caller) { return Purchases.rows() }
   Purchases.rows().restrict_to("seller_id = {account_id(seller.caller)}")
 }
 
@@ -151,3 +153,12 @@ pub type Lines {}
 Lines is tables.Shared { name = "line" }
 
 pub fn all_lines() -> sql.Writable<Lines, sql.Everyone> { Lines.rows() }
+
+pub type Refunds {}
+
+Refunds is tables.Shared {
+  name = "refund"
+  fixed = ["line_id", "cents"]
+}
+
+pub fn all_refunds() -> sql.Writable<Refunds, sql.Everyone> { Refunds.rows() }

@@ -75,5 +75,23 @@ pub Migrations is db.Schema {
       "paid_cents = (select sum(share_cents) from line where purchase_id = purchase.id)",
     ),
     db_rules.on_update("line_is_final", "line", "false"),
+    db.step(
+      "create_refund",
+      """
+        alter table purchase add refunded_at timestamptz;
+        create table refund (
+          id bigserial primary key,
+          line_id bigint not null references line,
+          cents bigint not null check (cents > 0),
+          created_at timestamptz not null default now());
+        create index refund_by_line on refund (line_id)
+        """,
+    ),
+    db_rules.on_update("purchase_is_refunded_once", "purchase", "old.refunded_at is null"),
+    db_rules.always(
+      "refunds_fit_share",
+      "line",
+      "share_cents >= (select coalesce(sum(cents), 0) from refund where line_id = line.id)",
+    ),
   ]
 }

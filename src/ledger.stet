@@ -1,16 +1,18 @@
-// Reads and writes the lines of purchases. It reaches every customer's, so a handler first finds
-// the purchase or the customer through access.stet.
+// Reads and writes the lines of purchases, and their refunds. It reaches every customer's, so a
+// handler first finds the purchase or the customer through access.stet.
 import sql { Row }
 import server/db { Tx }
 import ./access
-import ./lines { Line }
+import ./lines { Line, Repayment }
 import ./money { Cents }
 import ./titles
 
 fn all_lines() -> sql.Rows<Line> {
   """
     select line.id, line.purchase_id, purchase.customer_id, line.plugin_id, plugin.status,
-      line.share_cents
+      line.share_cents, purchase.refunded_at is not null as is_purchase_refunded,
+      (select coalesce(sum(cents), 0) from {access.all_refunds()} where line_id = line.id)::bigint
+        as refunded_cents
     from {access.all_lines()}
     join {access.all_purchases()} on purchase.id = line.purchase_id
     join {access.plugins()} on plugin.id = line.plugin_id
@@ -35,4 +37,16 @@ pub fn add_lines(edit tx: Tx, purchase_id: Int, shares: [titles.Share]) {
       NewLine { purchase_id, plugin_id: share.plugin_id, share_cents: share.cents }
     }),
   )
+}
+
+data NewRefund is Row { line_id: Int, cents: Cents }
+
+// Records whatever refund has become due on each of these lines. Every refund is made here.
+pub fn settle(edit tx: Tx, affected: [Line]) -> List<Repayment> {
+  due = lines.repayments(affected)
+  _ = tx.insert_all(
+    access.all_refunds(),
+    due.map(each => NewRefund { line_id: each.line_id, cents: each.cents }),
+  )
+  due
 }

@@ -1,4 +1,5 @@
 // A purchase has a line for each of its plugins. These are the rules about lines, on plain values.
+import json { Json }
 import sql { Row }
 import ./money { Cents }
 import ./titles { Status }
@@ -7,18 +8,25 @@ pub data Line is Row {
   id: Int,
   purchase_id: Int,
   customer_id: Int,
+  is_purchase_refunded: Bool,
   plugin_id: Int,
-  status: Status,      // The plugin's, as it is now.
-  share_cents: Cents,  // The part of the purchase's payment that was assigned to it at the sale.
-}
+  status: Status,         // The plugin's, as it is now.
+  share_cents: Cents,     // The part of the purchase's payment that was assigned to it at the sale.
+  refunded_cents: Cents,  // How much of that has been refunded so far.
+} where refunded_cents <= share_cents
+
+// ## What a customer has
 
 // Whether the line gives its customer the plugin, or the promise of it.
-pub fn Line.is_active(self) -> Bool { @status is not :canceled }
+pub fn Line.is_active(self) -> Bool { not @is_purchase_refunded and @status is not :canceled }
+
+spec fn covers(line: Line, plugin_id: Int) -> Bool {
+  line.plugin_id == plugin_id and not line.is_purchase_refunded and line.status != :canceled
+}
 
 pub fn owned_plugins(lines: [Line]) -> Set<Int> {
   claim every plugin_id: Int {
-    result.has(plugin_id)
-      == any line in lines { line.plugin_id == plugin_id and line.status != :canceled }
+    result.has(plugin_id) == any line in lines { covers(line, plugin_id) }
   }
 
   var owned = Set<Int>()
@@ -27,4 +35,50 @@ pub fn owned_plugins(lines: [Line]) -> Set<Int> {
   }
 
   owned
+}
+
+// Returns the plugins that a customer with these lines loses if one purchase is refunded.
+pub fn lost_with(lines: [Line], purchase_id: Int) -> Set<Int> {
+  claim every plugin_id: Int {
+    result.has(plugin_id)
+      == ((any line in lines { line.purchase_id == purchase_id and covers(line, plugin_id) })
+        and not (any line in lines { line.purchase_id != purchase_id and covers(line, plugin_id) }))
+  }
+
+  others = lines.filter(line => line.purchase_id != purchase_id)
+  owned_plugins(lines).difference(owned_plugins(others))
+}
+
+// ## What a customer is owed
+
+// Returns what has to be refunded now, on top of what has been.
+pub fn Line.refund_due(self) -> Cents {
+  claim @refunded_cents + result <= @share_cents
+  claim if @is_purchase_refunded { @refunded_cents + result == @share_cents } else { result == 0 }
+
+  if @is_purchase_refunded { @share_cents - @refunded_cents } else { 0 }
+}
+
+pub data Repayment is Json { line_id: Int, purchase_id: Int, plugin_id: Int, cents: Cents }
+
+spec fn repays(repayment: Repayment, line: Line) -> Bool {
+  repayment.line_id == line.id and repayment.cents == line.refund_due()
+}
+
+pub fn repayments(lines: [Line]) -> List<Repayment> {
+  claim result.size == lines.count(line => line.refund_due() > 0)
+  claim every repayment in result {
+    any line in lines { repays(repayment, line) }
+  }
+
+  claim every line in lines {
+    line.refund_due() == 0 or any repayment in result { repays(repayment, line) }
+  }
+
+  lines.filter(line => line.refund_due() > 0).map(line => Repayment {
+    line_id: line.id,
+    purchase_id: line.purchase_id,
+    plugin_id: line.plugin_id,
+    cents: line.refund_due(),
+  })
 }

@@ -15,6 +15,7 @@ import ./customers
 import ./database
 import ./plugins
 import ./purchases
+import ./refunds
 
 fn add_routes(edit router: http.Router<Text>) {
   accounts.add_routes(edit router)
@@ -22,6 +23,7 @@ fn add_routes(edit router: http.Router<Text>) {
   bundles.add_routes(edit router)
   purchases.add_routes(edit router)
   customers.add_routes(edit router)
+  refunds.add_routes(edit router)
   router.health("/healthz", () => true)
 }
 

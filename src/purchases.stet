@@ -33,14 +33,20 @@ pub data Purchase is Row {
   reference: Text,
   paid_cents: Cents,
   sold_at: Moment,
+  refunded_at: Moment?,
 }
 
 pub Purchase is Json { writes_null = true }
 
-data LineView is Json { id: Int, plugin_id: Int, share_cents: Cents }
+data LineView is Json { id: Int, plugin_id: Int, share_cents: Cents, refunded_cents: Cents }
 
 fn view_of(line: Line) -> LineView {
-  LineView { id: line.id, plugin_id: line.plugin_id, share_cents: line.share_cents }
+  LineView {
+    id: line.id,
+    plugin_id: line.plugin_id,
+    share_cents: line.share_cents,
+    refunded_cents: line.refunded_cents,
+  }
 }
 
 pub data Receipt is Json { purchase: format.Flat<Purchase>, lines: List<LineView> }

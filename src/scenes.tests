@@ -80,3 +80,7 @@ pub fn column(reply: Reply, list: Str, field: Str) -> List<Int> {
 pub fn library(customer: Person) -> List<Int> {
   column(customer.client.get("/customers/{customer.id}/plugins"), "plugins", "id")
 }
+
+pub fn refund(seller: TestClient, purchase_id: Int) -> Reply {
+  seller.post("/purchases/{purchase_id}/refund", "")
+}

@@ -1,0 +1,43 @@
+// Refunding a purchase.
+import error
+import json { Json }
+import server/db { Tx }
+import server/http
+import server/verbs { Verbs }
+import ./access { Seller }
+import ./ledger
+import ./lines { Repayment }
+import ./purchases { Purchase }
+
+pub fn add_routes(edit router: http.Router<Text>) {
+  router.change("POST /purchases/:id/refund", refund_purchase)
+}
+
+data Unwound is Json {
+  refunded_cents: Int,
+  refunds: List<Repayment>,
+  // Left out for a reseller, as it shows what was bought elsewhere.
+  removed_plugin_ids: List<Int>?,
+}
+
+fn refund_purchase(seller: Seller, edit tx: Tx, id: Int) -> Unwound {
+  sales = access.sales(seller)
+  purchase = error.found(tx.find<Purchase>(sales, id))
+  if purchase.refunded_at is not none {
+    fail error.conflict("that purchase is already refunded", code: "already_refunded")
+  }
+
+  removed = lines.lost_with(ledger.lines_of_customer(edit tx, purchase.customer_id), id)
+  tx.must_change("update {sales} set refunded_at = now() where id = {id}")
+  refunds = ledger.settle(edit tx, ledger.lines_of_customer(edit tx, purchase.customer_id))
+
+  Unwound {
+    refunded_cents: refunds.sum(refund => Int(refund.cents)),
+    refunds,
+    removed_plugin_ids: if access.is_developer(seller.caller) {
+      removed.keys().sorted()
+    } else {
+      none
+    },
+  }
+}
