@@ -93,5 +93,12 @@ pub Migrations is db.Schema {
       "line",
       "share_cents >= (select coalesce(sum(cents), 0) from refund where line_id = line.id)",
     ),
+    db.step(
+      "track_payouts",
+      """
+        alter table refund add paid_at timestamptz;
+        create index refund_unpaid on refund (id) where paid_at is null
+        """,
+    ),
   ]
 }

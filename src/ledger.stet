@@ -1,8 +1,10 @@
 // Reads and writes the lines of purchases, and their refunds. It reaches every customer's, so a
 // handler first finds the purchase or the customer through access.stet.
+import json { Json }
 import sql { Row }
 import server/db { Tx }
-import ./access
+import server/row
+import ./access { Purchases }
 import ./lines { Line, Repayment }
 import ./money { Cents }
 import ./titles
@@ -49,4 +51,36 @@ pub fn settle(edit tx: Tx, affected: [Line]) -> List<Repayment> {
     due.map(each => NewRefund { line_id: each.line_id, cents: each.cents }),
   )
   due
+}
+
+pub data Refund is Row {
+  id: Int,
+  purchase_id: Int,
+  customer_id: Int,
+  seller_id: Int,
+  plugin_id: Int,
+  cents: Cents,
+  created_at: Moment,
+  paid_at: Moment?,
+}
+
+pub Refund is Json { writes_null = true }
+
+pub fn refunds_of(purchases: sql.Rows<Purchases>) -> sql.Rows<Refund> {
+  """
+    select refund.id, line.purchase_id, purchase.customer_id, purchase.seller_id, line.plugin_id,
+      refund.cents, refund.created_at, refund.paid_at
+    from {access.all_refunds()}
+    join {access.all_lines()} on line.id = refund.line_id
+    join {purchases} on purchase.id = line.purchase_id
+    """
+}
+
+pub fn mark_paid(edit tx: Tx, refund: Refund) -> Refund {
+  paid_at = row.required(
+    tx.execute_one<Moment>(
+      "update {access.all_refunds()} set paid_at = now() where id = {refund.id} returning now()"
+    )
+  )
+  Refund { ..refund, paid_at }
 }

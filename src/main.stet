@@ -13,6 +13,7 @@ import ./accounts
 import ./bundles
 import ./customers
 import ./database
+import ./payouts
 import ./plugins
 import ./purchases
 import ./refunds
@@ -24,6 +25,7 @@ fn add_routes(edit router: http.Router<Text>) {
   purchases.add_routes(edit router)
   customers.add_routes(edit router)
   refunds.add_routes(edit router)
+  payouts.add_routes(edit router)
   router.health("/healthz", () => true)
 }
 
