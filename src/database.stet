@@ -100,5 +100,10 @@ pub Migrations is db.Schema {
         create index refund_unpaid on refund (id) where paid_at is null
         """,
     ),
+    db_rules.on_update(
+      "promise_ends_once",
+      "plugin",
+      "old.status = 'promised' or new.status = old.status",
+    ),
   ]
 }

@@ -4,10 +4,12 @@ import json { Json }
 import sql { Row }
 import server/db { Tx }
 import server/row
-import ./access { Purchases }
+import ./access { Developer, Purchases }
 import ./lines { Line, Repayment }
 import ./money { Cents }
 import ./titles
+
+// ## Lines
 
 fn all_lines() -> sql.Rows<Line> {
   """
@@ -40,6 +42,22 @@ pub fn add_lines(edit tx: Tx, purchase_id: Int, shares: [titles.Share]) {
     }),
   )
 }
+
+// A title that's still to come, with the lines that wait for it and the money that's held for it.
+pub data Promise is Json, Row { plugin_id: Int, name: Text, lines: Int, paid_cents: Int }
+
+pub fn promises(_: Developer) -> sql.Rows<Promise> {
+  """
+    select plugin.id as plugin_id, plugin.name,
+      count(sold.id) filter (where not sold.is_purchase_refunded) as lines,
+      coalesce(sum(sold.share_cents - sold.refunded_cents), 0)::bigint as paid_cents
+    from {access.plugins()} left join {all_lines()} sold on sold.plugin_id = plugin.id
+    where plugin.status = 'promised'
+    group by plugin.id, plugin.name
+    """
+}
+
+// ## Refunds
 
 data NewRefund is Row { line_id: Int, cents: Cents }
 

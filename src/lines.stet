@@ -17,8 +17,20 @@ pub data Line is Row {
 
 // ## What a customer has
 
+pub type State = promised | fulfilled | canceled | refunded
+pub State is Json
+
+table state_of(is_purchase_refunded: Bool, status: Status) -> State {
+  true  | _         => :refunded
+  false | :promised => :promised
+  false | :released => :fulfilled
+  false | :canceled => :canceled
+}
+
+pub fn Line.state(self) -> State { state_of(@is_purchase_refunded, @status) }
+
 // Whether the line gives its customer the plugin, or the promise of it.
-pub fn Line.is_active(self) -> Bool { not @is_purchase_refunded and @status is not :canceled }
+pub fn Line.is_active(self) -> Bool { @state() is :promised | :fulfilled }
 
 spec fn covers(line: Line, plugin_id: Int) -> Bool {
   line.plugin_id == plugin_id and not line.is_purchase_refunded and line.status != :canceled

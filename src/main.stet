@@ -15,6 +15,7 @@ import ./customers
 import ./database
 import ./payouts
 import ./plugins
+import ./promises
 import ./purchases
 import ./refunds
 
@@ -26,6 +27,7 @@ fn add_routes(edit router: http.Router<Text>) {
   customers.add_routes(edit router)
   refunds.add_routes(edit router)
   payouts.add_routes(edit router)
+  promises.add_routes(edit router)
   router.health("/healthz", () => true)
 }
 

@@ -11,7 +11,7 @@ import server/verbs { Verbs }
 import ./access { Purchases, Seller, User }
 import ./accounts { Email }
 import ./ledger
-import ./lines { Line }
+import ./lines { Line, State }
 import ./money { Cents }
 import ./plugins { PluginIds }
 import ./titles
@@ -38,12 +38,19 @@ pub data Purchase is Row {
 
 pub Purchase is Json { writes_null = true }
 
-data LineView is Json { id: Int, plugin_id: Int, share_cents: Cents, refunded_cents: Cents }
+data LineView is Json {
+  id: Int,
+  plugin_id: Int,
+  state: State,
+  share_cents: Cents,
+  refunded_cents: Cents,
+}
 
 fn view_of(line: Line) -> LineView {
   LineView {
     id: line.id,
     plugin_id: line.plugin_id,
+    state: line.state(),
     share_cents: line.share_cents,
     refunded_cents: line.refunded_cents,
   }

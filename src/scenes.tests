@@ -84,3 +84,5 @@ pub fn library(customer: Person) -> List<Int> {
 pub fn refund(seller: TestClient, purchase_id: Int) -> Reply {
   seller.post("/purchases/{purchase_id}/refund", "")
 }
+
+pub fn undelivered() -> Int { developer().get("/undelivered").int_at("total_cents") }

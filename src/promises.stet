@@ -1,0 +1,45 @@
+// The promised titles: how much has been paid for them, and how each promise ends.
+import error
+import json { Json }
+import server/db { Tx }
+import server/http
+import server/row
+import server/verbs { Verbs }
+import ./access { Developer }
+import ./ledger { Promise }
+import ./plugins { Plugin }
+import ./titles { Status }
+
+pub fn add_routes(edit router: http.Router<Text>) {
+  router.read("GET /undelivered", show_undelivered)
+  router.change("POST /plugins/:id/release", release)
+}
+
+data Undelivered is Json { total_cents: Int, titles: List<Promise> }
+
+fn show_undelivered(developer: Developer) -> Undelivered {
+  promises = db.all<Promise>("select * from {ledger.promises(developer)} order by plugin_id")
+  Undelivered { total_cents: promises.sum(promise => promise.paid_cents), titles: promises }
+}
+
+fn end_promise(edit tx: Tx, developer: Developer, id: Int, status: Status) -> Plugin {
+  rows = access.editable_plugins(developer)
+  plugin = error.found(tx.find_for_update<Plugin>(rows, id))
+  if plugin.status is not :promised {
+    fail error.conflict("that plugin is already released or canceled", code: "not_promised")
+  }
+
+  ended = Plugin { ..copy plugin, status }
+  tx.save(rows, plugin, ended)
+  ended
+}
+
+data Released is Json { plugin: Plugin, fulfilled_lines: Int, delivered_cents: Int }
+
+// A line's state follows its plugin's status, so this fulfills them all.
+fn release(developer: Developer, edit tx: Tx, id: Int) -> Released {
+  kept = tx.one<Promise>("select * from {ledger.promises(developer)} where plugin_id = {id}")
+  plugin = end_promise(edit tx, developer, id, :released)
+  Promise { lines, paid_cents, .. } = row.required(kept)
+  Released { plugin, fulfilled_lines: lines, delivered_cents: paid_cents }
+}
