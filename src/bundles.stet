@@ -11,6 +11,7 @@ import server/verbs { Verbs }
 import ./access { Bundles, Developer, User }
 import ./money { Cents }
 import ./plugins { Name, PluginIds }
+import ./titles
 
 pub fn add_routes(edit router: http.Router<Text>) {
   router.change("POST /bundles", create_bundle)
@@ -69,8 +70,35 @@ fn change_bundle(developer: Developer, edit tx: Tx, id: Int, patch: http.Patch<D
 data BundlePlugin is Row { bundle_id: Int, plugin_id: Int }
 
 fn set_plugins(edit tx: Tx, developer: Developer, bundle_id: Int, plugin_ids: PluginIds) {
-  titles = plugins.find_titles(edit tx, plugin_ids)
+  included = plugins.find_titles(edit tx, plugin_ids)
+  if included.any(title => title.status is :canceled) {
+    fail error.conflict("a bundle can't include a canceled plugin", code: "plugin_canceled")
+  }
+
   rows = access.editable_bundle_plugins(developer)
   tx.execute("delete from {rows} where bundle_id = {bundle_id}")
-  _ = tx.insert_all(rows, titles.map(title => BundlePlugin { bundle_id, plugin_id: title.id }))
+  _ = tx.insert_all(rows, included.map(title => BundlePlugin { bundle_id, plugin_id: title.id }))
+}
+
+// Takes a canceled title out of every bundle, and its share out of the price, so that nobody pays
+// for it again.
+pub fn drop_title(edit tx: Tx, developer: Developer, plugin_id: Int) {
+  affected = tx.all<Bundle>("""
+    select * from {all_bundles()}
+    where id in (select bundle_id from {access.bundle_plugins()} where plugin_id = {plugin_id})
+    order by id
+    """)
+
+  for bundle in affected {
+    shares = titles.share_out(bundle.price_cents, plugins.find_titles(edit tx, bundle.plugin_ids))
+    price = shares.filter(share => share.plugin_id != plugin_id).sum(share => Int(share.cents))
+    tx.must_change("""
+      update {access.editable_bundles(developer)} set price_cents = {price}
+      where id = {bundle.id.value}
+      """)
+  }
+
+  tx.execute(
+    "delete from {access.editable_bundle_plugins(developer)} where plugin_id = {plugin_id}"
+  )
 }

@@ -66,9 +66,13 @@ pub fn lost_with(lines: [Line], purchase_id: Int) -> Set<Int> {
 // Returns what has to be refunded now, on top of what has been.
 pub fn Line.refund_due(self) -> Cents {
   claim @refunded_cents + result <= @share_cents
-  claim if @is_purchase_refunded { @refunded_cents + result == @share_cents } else { result == 0 }
+  claim if @status == :canceled or @is_purchase_refunded {
+    @refunded_cents + result == @share_cents
+  } else {
+    result == 0
+  }
 
-  if @is_purchase_refunded { @share_cents - @refunded_cents } else { 0 }
+  if @is_active() { 0 } else { @share_cents - @refunded_cents }
 }
 
 pub data Repayment is Json { line_id: Int, purchase_id: Int, plugin_id: Int, cents: Cents }
@@ -94,3 +98,5 @@ pub fn repayments(lines: [Line]) -> List<Repayment> {
     cents: line.refund_due(),
   })
 }
+
+pub fn total_of(repayments: [Repayment]) -> Int { repayments.sum(each => Int(each.cents)) }

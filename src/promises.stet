@@ -6,13 +6,16 @@ import server/http
 import server/row
 import server/verbs { Verbs }
 import ./access { Developer }
+import ./bundles
 import ./ledger { Promise }
+import ./lines
 import ./plugins { Plugin }
 import ./titles { Status }
 
 pub fn add_routes(edit router: http.Router<Text>) {
   router.read("GET /undelivered", show_undelivered)
   router.change("POST /plugins/:id/release", release)
+  router.change("POST /plugins/:id/cancel", cancel)
 }
 
 data Undelivered is Json { total_cents: Int, titles: List<Promise> }
@@ -40,6 +43,15 @@ data Released is Json { plugin: Plugin, fulfilled_lines: Int, delivered_cents: I
 fn release(developer: Developer, edit tx: Tx, id: Int) -> Released {
   kept = tx.one<Promise>("select * from {ledger.promises(developer)} where plugin_id = {id}")
   plugin = end_promise(edit tx, developer, id, :released)
-  Promise { lines, paid_cents, .. } = row.required(kept)
-  Released { plugin, fulfilled_lines: lines, delivered_cents: paid_cents }
+  promise = row.required(kept)
+  Released { plugin, fulfilled_lines: promise.lines, delivered_cents: promise.paid_cents }
+}
+
+data Canceled is Json { plugin: Plugin, refunded_lines: Int, refunded_cents: Int }
+
+fn cancel(developer: Developer, edit tx: Tx, id: Int) -> Canceled {
+  plugin = end_promise(edit tx, developer, id, :canceled)
+  bundles.drop_title(edit tx, developer, id)
+  refunds = ledger.settle(edit tx, ledger.lines_of_plugin(edit tx, developer, id))
+  Canceled { plugin, refunded_lines: refunds.size, refunded_cents: lines.total_of(refunds) }
 }

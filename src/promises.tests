@@ -1,8 +1,9 @@
 import keys
+import tasks
 import server/scenarios
 import ./scenes {
-  add_customer, add_plugin, add_reseller, column, developer, is_conflict, refund, sell, test_keys,
-  undelivered, with_server,
+  add_bundle, add_customer, add_plugin, add_reseller, cancel_title, column, developer, is_conflict,
+  library, refund, sell, test_keys, undelivered, with_server,
 }
 
 with scenarios
@@ -39,5 +40,65 @@ test "a release fulfills the promised lines that still stand" {
     expect undelivered() == 0
     expect is_conflict(developer().post("/plugins/{tape}/release", ""), "not_promised")
     expect developer().post("/plugins/99/release", "").status() == 404
+  })
+}
+
+test "a canceled title refunds the share that it had at each sale, whatever it costs now" {
+  with_server(() => {
+    ann = add_customer("ann")
+    (echo, tape) = (add_plugin("Echo", 10_000), add_plugin("Tape", 5_000, :promised))
+    first = sell(developer(), ann.email, "1", [echo, tape], 10_000).int_at("id")
+    _ = developer().patch("/plugins/{tape}", `{"price_cents":30000}`)
+    _ = sell(developer(), "bo@example.com", "2", [echo, tape], 10_000)
+    _ = developer().patch("/plugins/{tape}", `{"price_cents":1}`)
+
+    expect cancel_title(tape).int_at("refunded_cents") == 3_333 + 7_500
+    expect column(developer().get("/refunds"), "items", "cents") == [3_333, 7_500]
+    expect library(ann) == [echo] and undelivered() == 0
+    expect ann.client.get("/purchases/{first}").text_at("lines.1.state") == "canceled"
+
+    // That share isn't refunded again with the rest.
+    expect refund(developer(), first).int_at("refunded_cents") == 6_667
+  })
+}
+
+test "only a promised title can be canceled, and it stays canceled" {
+  with_server(() => {
+    (echo, tape) = (add_plugin("Echo", 10_000), add_plugin("Tape", 5_000, :promised))
+    expect is_conflict(cancel_title(echo), "not_promised")
+    expect add_reseller("shop").client.post("/plugins/{tape}/cancel", "").status() == 403
+    expect cancel_title(tape).status() == 200
+    expect is_conflict(cancel_title(tape), "not_promised")
+    expect is_conflict(developer().post("/plugins/{tape}/release", ""), "not_promised")
+  })
+}
+
+test "a canceled title leaves its bundles, and takes its share of their prices" {
+  with_server(() => {
+    (echo, tape) = (add_plugin("Echo", 10_000), add_plugin("Tape", 5_000, :promised))
+    studio = add_bundle("Studio", 12_000, [echo, tape])
+    _ = (add_bundle("Soon", 4_000, [tape]), add_bundle("Now", 9_000, [echo]))
+    _ = cancel_title(tape)
+
+    expect column(developer().get("/bundles"), "items", "price_cents") == [8_000, 0, 9_000]
+    expect developer().get("/bundles/{studio}").json_at("plugin_ids") == "[{echo}]"
+    put_back = developer().patch("/bundles/{studio}", "\{\"plugin_ids\":[{echo},{tape}]}")
+    expect is_conflict(put_back, "plugin_canceled")
+  })
+}
+
+test "a sale that's reported during or after a cancellation gets its share back too" {
+  with_server(() => {
+    (echo, tape) = (add_plugin("Echo", 10_000), add_plugin("Tape", 5_000, :promised))
+    statuses = tasks.map_index(3, i => {
+      if i == 1 { return cancel_title(tape).status() }
+      sell(developer(), "ann@example.com", "{i}", [echo, tape], 12_000).status()
+    })
+
+    expect statuses == [201, 200, 201]
+
+    late = sell(developer(), "bo@example.com", "late", [echo, tape], 12_000)
+    expect column(late, "lines", "refunded_cents") == [0, 4_000]
+    expect column(developer().get("/refunds"), "items", "cents") == [4_000, 4_000, 4_000]
   })
 }

@@ -73,7 +73,7 @@ data NewSale is Json {
 }
 
 // The sale has already happened, so it's recorded at whatever was paid, even if the customer has
-// some of its plugins.
+// some of its plugins. If one has been canceled since, its share is refunded at once.
 fn report_sale(seller: Seller, edit tx: Tx, new: NewSale) -> Created<Receipt> {
   if new.plugin_ids.is_empty() { fail error.bad_request("a sale needs a plugin") }
 
@@ -86,6 +86,7 @@ fn report_sale(seller: Seller, edit tx: Tx, new: NewSale) -> Created<Receipt> {
     """)
     else fail error.conflict("that sale is already recorded", code: "reference_taken")
   ledger.add_lines(edit tx, purchase.id.value, titles.share_out(new.paid_cents, sold))
+  _ = ledger.settle(edit tx, ledger.lines_of_purchase(edit tx, purchase.id.value))
   Created(receipt_for(edit tx, purchase))
 }
 

@@ -32,7 +32,7 @@ fn refund_purchase(seller: Seller, edit tx: Tx, id: Int) -> Unwound {
   refunds = ledger.settle(edit tx, ledger.lines_of_customer(edit tx, purchase.customer_id))
 
   Unwound {
-    refunded_cents: refunds.sum(refund => Int(refund.cents)),
+    refunded_cents: lines.total_of(refunds),
     refunds,
     removed_plugin_ids: if access.is_developer(seller.caller) {
       removed.keys().sorted()

@@ -86,3 +86,5 @@ pub fn refund(seller: TestClient, purchase_id: Int) -> Reply {
 }
 
 pub fn undelivered() -> Int { developer().get("/undelivered").int_at("total_cents") }
+
+pub fn cancel_title(plugin_id: Int) -> Reply { developer().post("/plugins/{plugin_id}/cancel", "") }
