@@ -7,5 +7,5 @@ limits src/main.stet
 
   // One file says which rows a statement can reach. Plain SQL could reach any.
   only src/access may use server/tables
-  only src/ledger may use src/access.all_purchases, src/access.all_lines, src/access.all_refunds
+  only src/ledger may use src/access.all_purchases, src/access.all_lines, src/access.all_refunds, src/access.all_credits
   nobody may use db.unchecked

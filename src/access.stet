@@ -162,3 +162,9 @@ Refunds is tables.Shared {
 }
 
 pub fn all_refunds() -> sql.Writable<Refunds, sql.Everyone> { Refunds.rows() }
+
+// Each says how much of an earlier line went toward a purchase.
+pub type Credits {}
+Credits is tables.Shared { name = "credit" }
+
+pub fn all_credits() -> sql.Writable<Credits, sql.Everyone> { Credits.rows() }

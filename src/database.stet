@@ -105,5 +105,16 @@ pub Migrations is db.Schema {
       "plugin",
       "old.status = 'promised' or new.status = old.status",
     ),
+    db.step(
+      "create_credit",
+      """
+        create table credit (
+          purchase_id bigint not null references purchase,
+          line_id bigint not null references line,
+          cents bigint not null check (cents > 0),
+          primary key (line_id, purchase_id));
+        create index credit_by_purchase on credit (purchase_id)
+        """,
+    ),
   ]
 }

@@ -1,5 +1,5 @@
-// Reads and writes the lines of purchases, and their refunds. It reaches every customer's, so a
-// handler first finds the purchase or the customer through access.stet.
+// Reads and writes the lines of purchases, their credits and their refunds. It reaches every
+// customer's, so a handler first finds the purchase or the customer through access.stet.
 import json { Json }
 import sql { Row }
 import server/db { Tx }
@@ -16,7 +16,11 @@ fn all_lines() -> sql.Rows<Line> {
     select line.id, line.purchase_id, purchase.customer_id, line.plugin_id, plugin.status,
       line.share_cents, purchase.refunded_at is not null as is_purchase_refunded,
       (select coalesce(sum(cents), 0) from {access.all_refunds()} where line_id = line.id)::bigint
-        as refunded_cents
+        as refunded_cents,
+      (select coalesce(sum(credit.cents), 0)
+        from {access.all_credits()} join {access.all_purchases()} later on later.id = credit.purchase_id
+        where credit.line_id = line.id and later.refunded_at is null)::bigint
+        as credited_cents
     from {access.all_lines()}
     join {access.all_purchases()} on purchase.id = line.purchase_id
     join {access.plugins()} on plugin.id = line.plugin_id

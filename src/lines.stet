@@ -12,8 +12,9 @@ pub data Line is Row {
   plugin_id: Int,
   status: Status,         // The plugin's, as it is now.
   share_cents: Cents,     // The part of the purchase's payment that was assigned to it at the sale.
-  refunded_cents: Cents,  // How much of that has been refunded so far.
-} where refunded_cents <= share_cents
+  credited_cents: Cents,  // How much of that is paying for bundles that haven't been refunded.
+  refunded_cents: Cents,  // How much of it has been refunded so far.
+} where credited_cents <= share_cents and refunded_cents <= share_cents
 
 // ## What a customer has
 
@@ -32,7 +33,7 @@ pub fn Line.state(self) -> State { state_of(@is_purchase_refunded, @status) }
 // Whether the line gives its customer the plugin, or the promise of it.
 pub fn Line.is_active(self) -> Bool { @state() is :promised | :fulfilled }
 
-spec fn covers(line: Line, plugin_id: Int) -> Bool {
+pub spec fn covers(line: Line, plugin_id: Int) -> Bool {
   line.plugin_id == plugin_id and not line.is_purchase_refunded and line.status != :canceled
 }
 
@@ -59,6 +60,11 @@ pub fn lost_with(lines: [Line], purchase_id: Int) -> Set<Int> {
 
   others = lines.filter(line => line.purchase_id != purchase_id)
   owned_plugins(lines).difference(owned_plugins(others))
+}
+
+// Returns how much of the line can still be credited toward a bundle.
+pub fn Line.value_left(self) -> Cents {
+  if @is_active() { @share_cents - @credited_cents } else { 0 }
 }
 
 // ## What a customer is owed

@@ -1,0 +1,120 @@
+// The price to complete a bundle, worked out on plain values.
+import json { Json }
+import ./lines { Line }
+import ./money { Cents }
+import ./titles { Share, Title }
+
+// An earlier line that counts toward a bundle, and how much of its value the bundle takes.
+pub data Credit is Json {
+  line_id: Int,
+  purchase_id: Int,
+  plugin_id: Int,
+  value_left_cents: Cents,  // Before this credit.
+  cents: Cents,
+}
+
+pub data Quote is Json {
+  bundle_price_cents: Cents,
+  credits: List<Credit>,
+  price_cents: Cents,
+  shares: List<Share>,  // How `price_cents` would be assigned to the bundle's titles.
+  missing_plugin_ids: List<Int>,
+  missing_list_price_cents: Int,  // What those cost singly.
+}
+
+// A line counts if it still stands, and is for one of the bundle's titles.
+spec fn counts(line: Line, bundle: [Title]) -> Bool {
+  not line.is_purchase_refunded
+    and line.status != :canceled
+    and any title in bundle { title.id == line.plugin_id }
+}
+
+// `history` is all of the customer's lines, oldest first. Returns none if they have every title.
+pub fn quote(bundle_price: Cents, bundle: [Title], history: [Line]) -> Quote? {
+  spec counted = history.filter(line => counts(line, bundle))
+  spec value = counted.sum(line => line.share_cents - line.credited_cents)
+
+  claim (result is none) == every title in bundle {
+    any line in history { lines.covers(line, title.id) }
+  }
+
+  claim if result is some(offer) {
+    offer.price_cents == max(bundle_price - value, 0)
+      and offer.price_cents + offer.credits.sum(credit => credit.cents) == bundle_price
+  }
+
+  // Each line is drawn on once, and only for cents that haven't been credited before.
+  claim if result is some(offer) {
+    offer.credits.size == counted.size and every i in 0..counted.size {
+      offer.credits[i].line_id == counted[i].id
+        and counted[i].credited_cents + offer.credits[i].cents <= counted[i].share_cents
+    }
+  }
+
+  claim if result is some(offer) {
+    offer.shares.sum(share => share.cents) == offer.price_cents
+      and offer.shares.size == bundle.size
+      and every i in 0..bundle.size { offer.shares[i].plugin_id == bundle[i].id }
+  }
+
+  owned = lines.owned_plugins(history)
+  missing = bundle.filter(title => not owned.has(title.id))
+  if missing.is_empty() { return none }
+
+  counting = history.filter(line => {
+    line.is_active() and bundle.any(title => title.id == line.plugin_id)
+  })
+
+  (credits, price_cents) = draw_credit(bundle_price, counting)
+
+  Quote {
+    bundle_price_cents: bundle_price,
+    shares: titles.share_out(price_cents, less_credit(bundle_price, bundle, credits)),
+    credits,
+    price_cents,
+    missing_plugin_ids: missing.map(title => title.id),
+    missing_list_price_cents: missing.sum(title => Int(title.price_cents)),
+  }
+}
+
+// Takes value from each line in turn, until the price is met. Also returns what's left to pay.
+fn draw_credit(price: Cents, counting: [Line]) -> (List<Credit>, Cents) {
+  claim result.1 == max(price - counting.sum(line => line.value_left()), 0)
+  claim result.1 + result.0.sum(credit => credit.cents) == price
+  claim result.0.size == counting.size
+  claim every i in 0..counting.size {
+    result.0[i].line_id == counting[i].id and result.0[i].cents <= counting[i].value_left()
+  }
+
+  var credits = List<Credit>(), unpaid = price
+  for line in counting {
+    cents = min(line.value_left(), unpaid)
+    unpaid -= cents
+    credits.push(Credit {
+      line_id: line.id,
+      purchase_id: line.purchase_id,
+      plugin_id: line.plugin_id,
+      value_left_cents: line.value_left(),
+      cents,
+    })
+  }
+
+  (credits, unpaid)
+}
+
+// Prices each title at its part of the bundle's price, less the credit from that same title. The
+// new payment is shared by these prices, so that a title which is already paid for gets none of it,
+// and isn't refunded twice if it's canceled.
+fn less_credit(bundle_price: Cents, bundle: [Title], credits: [Credit]) -> List<Title> {
+  require not bundle.is_empty()
+  claim result.size == bundle.size
+  claim every i in 0..bundle.size { result[i].id == bundle[i].id }
+
+  parts = titles.share_out(bundle_price, bundle)
+  List.filled_by(bundle.size, i => {
+    title = bundle[i]
+    credited =
+      credits.filter(credit => credit.plugin_id == title.id).sum(credit => Int(credit.cents))
+    Title { ..title, price_cents: max(parts[i].cents - credited, 0) }
+  })
+}
