@@ -11,6 +11,7 @@ import server/http
 import ./access { Role }
 import ./accounts
 import ./bundles
+import ./completions
 import ./customers
 import ./database
 import ./payouts
@@ -28,6 +29,7 @@ fn add_routes(edit router: http.Router<Text>) {
   refunds.add_routes(edit router)
   payouts.add_routes(edit router)
   promises.add_routes(edit router)
+  completions.add_routes(edit router)
   router.health("/healthz", () => true)
 }
 

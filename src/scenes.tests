@@ -88,3 +88,7 @@ pub fn refund(seller: TestClient, purchase_id: Int) -> Reply {
 pub fn undelivered() -> Int { developer().get("/undelivered").int_at("total_cents") }
 
 pub fn cancel_title(plugin_id: Int) -> Reply { developer().post("/plugins/{plugin_id}/cancel", "") }
+
+pub fn ask_price(customer: Person, bundle_id: Int) -> Reply {
+  customer.client.get("/customers/{customer.id}/quotes/{bundle_id}")
+}
