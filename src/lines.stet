@@ -14,7 +14,10 @@ pub data Line is Row {
   share_cents: Cents,     // The part of the purchase's payment that was assigned to it at the sale.
   credited_cents: Cents,  // How much of that is paying for bundles that haven't been refunded.
   refunded_cents: Cents,  // How much of it has been refunded so far.
-} where credited_cents <= share_cents and refunded_cents <= share_cents
+}
+  where credited_cents <= share_cents
+    and refunded_cents <= share_cents
+    and (status is :canceled or credited_cents + refunded_cents <= share_cents)
 
 // ## What a customer has
 
@@ -69,16 +72,28 @@ pub fn Line.value_left(self) -> Cents {
 
 // ## What a customer is owed
 
-// Returns what has to be refunded now, on top of what has been.
+// Returns what has to be refunded now, on top of what has been. A refunded purchase holds back
+// whatever is paying for a bundle, until that bundle is refunded too.
 pub fn Line.refund_due(self) -> Cents {
-  claim @refunded_cents + result <= @share_cents
-  claim if @status == :canceled or @is_purchase_refunded {
-    @refunded_cents + result == @share_cents
-  } else {
-    result == 0
+  claim if @status == :canceled { @refunded_cents + result == @share_cents }
+  claim if @status != :canceled {
+    if @is_purchase_refunded {
+      @refunded_cents + result == @share_cents - @credited_cents
+    } else {
+      result == 0
+    }
   }
 
-  if @is_active() { 0 } else { @share_cents - @refunded_cents }
+  // Nobody gets back more than they paid, or money that's paying for a title which they keep.
+  claim @refunded_cents + result <= @share_cents
+  claim @status == :canceled or @refunded_cents + result + @credited_cents <= @share_cents
+
+  // No cent is both refunded and left to be credited.
+  claim result == 0 or @value_left() == 0
+
+  if @is_active() { return 0 }
+  held = if @status is :canceled { 0 } else { @credited_cents }
+  @share_cents - held - @refunded_cents
 }
 
 pub data Repayment is Json { line_id: Int, purchase_id: Int, plugin_id: Int, cents: Cents }
