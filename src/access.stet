@@ -25,7 +25,7 @@ pub type Seller = verbs.HasRole<Text, reseller_rank>  // A reseller or the devel
 pub type Developer = Staff<Text>
 
 // The first migration adds this account.
-const developer_id: Str = "1"
+pub const developer_id = 1
 
 data TokenOwner is Row { id: Int, role: Role }
 
@@ -36,7 +36,7 @@ pub fn sign_in(request: http.SignInRequest, admin_token: keys.Key) -> auth.SignI
   }
 
   if proof is not none {
-    return auth.by_proof_lookup(proof, _ => :found(copy developer_id, Int(Role.developer)))
+    return auth.by_proof_lookup(proof, _ => :found("{developer_id}", Int(Role.developer)))
   }
 
   auth.by_hash(request.bearer(), hash => {
@@ -73,9 +73,8 @@ pub fn buyers(_: Seller) -> sql.Writable<Accounts, sql.Everyone> {
   Accounts.rows().restrict_to("role = 'customer'")
 }
 
-pub fn visible_customers(user: User) -> sql.Rows<Accounts> {
-  rows = if is_developer(user) { Accounts.rows().read_only() } else { own_account(user) }
-  rows.where("role = 'customer'")
+pub fn visible_accounts(user: User) -> sql.Rows<Accounts> {
+  if is_developer(user) { Accounts.rows().read_only() } else { own_account(user) }
 }
 
 pub fn own_account(user: User) -> sql.Rows<Accounts> {
@@ -122,7 +121,7 @@ pub type Purchases {}
 
 Purchases is tables.Shared {
   name = "purchase"
-  fixed = ["customer_id", "seller_id", "paid_cents"]
+  fixed = ["customer_id", "seller_id", "paid_cents", "credit_cents"]
 }
 
 pub Purchases is row_ids.Table {
@@ -143,6 +142,8 @@ pub fn sales(seller: Seller) -> sql.Writable<Purchases, sql.Everyone> {
   if is_developer(seller.caller) { return Purchases.rows() }
   Purchases.rows().restrict_to("seller_id = {account_id(seller.caller)}")
 }
+
+pub fn all_sales(_: Developer) -> sql.Writable<Purchases, sql.Everyone> { Purchases.rows() }
 
 // ## The ledger
 // These have everyone's rows, so package.stet lets only ledger.stet call them.

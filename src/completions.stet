@@ -1,25 +1,59 @@
 // Completing a bundle: buying it with credit from earlier purchases.
 import error
+import json { Json }
 import server/db { Tx }
-import server/http
+import server/http { Created }
 import server/verbs { Verbs }
-import ./access { User }
+import ./access { Developer, User }
 import ./bundles
 import ./customers
+import ./ledger
+import ./lines { Line }
+import ./money { Cents }
 import ./plugins
 import ./pricing { Quote }
+import ./purchases { NewPurchase, Receipt, Reference }
 
 pub fn add_routes(edit router: http.Router<Text>) {
-  router.query("GET /customers/:id/quotes/:bundle_id", quote_for)
+  router.query("GET /customers/:id/quotes/:bundle_id", show_quote)
+  router.change("POST /customers/:id/completions", complete)
 }
 
 // A quote reserves nothing.
-fn quote_for(user: User, edit tx: Tx, id: Int, bundle_id: Int) -> Quote {
-  history = customers.history(edit tx, user, id)
+fn show_quote(user: User, edit tx: Tx, id: Int, bundle_id: Int) -> Quote {
+  quote_for(edit tx, customers.history(edit tx, access.visible_accounts(user), id), bundle_id)
+}
+
+fn quote_for(edit tx: Tx, history: [Line], bundle_id: Int) -> Quote {
   bundle = bundles.find(edit tx, bundle_id)
   pricing.quote(bundle.price_cents, plugins.find_titles(edit tx, bundle.plugin_ids), history)
-    else fail error.conflict(
-      "the customer has all of that bundle's plugins",
-      code: "nothing_missing",
-    )
+    else fail error.conflict("the customer has all of that bundle", code: "nothing_missing")
+}
+
+data NewCompletion is Json { bundle_id: Int, reference: Reference, paid_cents: Cents }
+
+// The developer's store sends this at checkout. The price is worked out again, in the transaction
+// that spends the credit, so two checkouts can't both use one quote's credit.
+fn complete(developer: Developer, edit tx: Tx, id: Int, new: NewCompletion) -> Created<Receipt> {
+  history = customers.history(edit tx, access.accounts(developer).read_only(), id)
+
+  // A repeat would otherwise be told that nothing is missing, as if it had never been sold.
+  purchases.refuse_repeat(edit tx, developer, new.reference)
+
+  offer = quote_for(edit tx, history, new.bundle_id)
+  if new.paid_cents != offer.price_cents {
+    fail error.conflict("that isn't the price now, so get a new quote", code: "price_changed")
+  }
+
+  purchase = purchases.record(edit tx, access.all_sales(developer), offer.shares, NewPurchase {
+    customer_id: id,
+    seller_id: access.developer_id,
+    reference: new.reference,
+    bundle_id: new.bundle_id,
+    paid_cents: offer.price_cents,
+    credit_cents: offer.bundle_price_cents - offer.price_cents,
+  })
+
+  ledger.add_credits(edit tx, purchase.id.value, offer.credits)
+  Created(purchases.receipt_for(edit tx, purchase))
 }

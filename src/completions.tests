@@ -1,8 +1,9 @@
 import keys
+import tasks
 import server/scenarios
 import ./scenes {
-  Person, add_bundle, add_customer, add_plugin, add_reseller, ask_price, column, developer,
-  is_conflict, sell, test_keys, with_server,
+  Person, add_bundle, add_customer, add_plugin, add_reseller, ask_price, check_out, library, column,
+  developer, is_conflict, sell, test_keys, with_server,
 }
 
 with scenarios
@@ -58,5 +59,53 @@ test "only its customer and the developer get a quote" {
     expect add_customer("bo").client.get(path).status() == 404
     expect add_reseller("shop").client.get(path).status() == 404
     expect ask_price(ann, 99).status() == 404
+  })
+}
+
+test "a completion spends its credit, which the next bundle can't have" {
+  with_server(() => {
+    Shop { ann, echo, tape, room, with_tape, with_room, first } = open_shop()
+    receipt = check_out(ann, with_tape, "second", 5_000)
+    expect receipt.int_at("credit_cents") == 10_000
+    expect column(receipt, "credits", "purchase_id") == [first]
+    expect column(receipt, "lines", "share_cents") == [0, 5_000]
+    expect library(ann) == [echo, tape]
+    expect ann.client.get("/purchases/{first}").int_at("lines.0.value_left_cents") == 0
+
+    expect ask_price(ann, with_room).int_at("price_cents") == 15_000
+    everything = add_bundle("Everything", 22_000, [echo, tape, room])
+    expect ask_price(ann, everything).int_at("price_cents") == 17_000
+  })
+}
+
+test "a bundle that costs less than the credit is free, and the rest stays on the line" {
+  with_server(() => {
+    Shop { ann, echo, tape, with_room, .. } = open_shop()
+    expect check_out(ann, add_bundle("Sale", 6_000, [echo, tape]), "second", 0).status() == 201
+    expect ask_price(ann, with_room).int_at("price_cents") == 11_000
+  })
+}
+
+test "a completion is refused at any other price, as a repeat, or from a customer" {
+  with_server(() => {
+    Shop { ann, with_tape, .. } = open_shop()
+    for paid in [4_999, 5_001] {
+      expect is_conflict(check_out(ann, with_tape, "second", paid), "price_changed")
+    }
+
+    expect ann.client.post("/customers/{ann.id}/completions", "\{}").status() == 403
+    expect check_out(ann, with_tape, "second", 5_000).status() == 201
+    expect is_conflict(check_out(ann, with_tape, "second", 5_000), "reference_taken")
+    expect is_conflict(check_out(ann, with_tape, "third", 5_000), "nothing_missing")
+  })
+}
+
+test "of two checkouts at once that need the same credit, only one gets it" {
+  with_server(() => {
+    Shop { ann, with_tape, with_room, first, .. } = open_shop()
+    replies = tasks.map_index(2, i => check_out(ann, [with_tape, with_room][i], "{i}", 5_000))
+    expect replies.count(reply => reply.status() == 201) == 1
+    expect replies.count(reply => is_conflict(reply, "price_changed")) == 1
+    expect ann.client.get("/purchases/{first}").int_at("lines.0.credited_cents") == 10_000
   })
 }

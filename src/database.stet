@@ -116,5 +116,28 @@ pub Migrations is db.Schema {
         create index credit_by_purchase on credit (purchase_id)
         """,
     ),
+    db.step(
+      "track_completions",
+      """
+        alter table purchase
+          add bundle_id bigint references bundle,
+          add credit_cents bigint not null default 0
+        """,
+    ),
+    db_rules.always(
+      "credits_add_up",
+      "purchase",
+      "credit_cents = (select coalesce(sum(cents), 0) from credit where purchase_id = purchase.id)",
+    ),
+    db_rules.always(
+      "no_cent_is_credited_twice",
+      "line",
+      """
+        share_cents >= (
+          select coalesce(sum(credit.cents), 0)
+          from credit join purchase on purchase.id = credit.purchase_id
+          where credit.line_id = line.id and purchase.refunded_at is null)
+        """,
+    ),
   ]
 }

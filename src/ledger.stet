@@ -7,6 +7,7 @@ import server/row
 import ./access { Developer, Purchases }
 import ./lines { Line, Repayment }
 import ./money { Cents }
+import ./pricing
 import ./titles
 
 // ## Lines
@@ -63,6 +64,30 @@ pub fn promises(_: Developer) -> sql.Rows<Promise> {
     where plugin.status = 'promised'
     group by plugin.id, plugin.name
     """
+}
+
+// ## Credits
+// A credit's row is never changed. It stops counting once the purchase that used it is refunded.
+
+data NewCredit is Row { purchase_id: Int, line_id: Int, cents: Cents }
+
+pub fn add_credits(edit tx: Tx, purchase_id: Int, credits: [pricing.Credit]) {
+  used = credits.filter(credit => credit.cents > 0)
+  _ = tx.insert_all(
+    access.all_credits(),
+    used.map(credit => NewCredit { purchase_id, line_id: credit.line_id, cents: credit.cents }),
+  )
+}
+
+// The ids are those of the earlier line.
+pub data UsedCredit is Json, Row { line_id: Int, purchase_id: Int, plugin_id: Int, cents: Cents }
+
+pub fn credits_toward(edit tx: Tx, purchase_id: Int) -> List<UsedCredit> {
+  tx.all<UsedCredit>("""
+    select credit.line_id, line.purchase_id, line.plugin_id, credit.cents
+    from {access.all_credits()} join {access.all_lines()} on line.id = credit.line_id
+    where credit.purchase_id = {purchase_id} order by credit.line_id
+    """)
 }
 
 // ## Refunds

@@ -8,13 +8,13 @@ import server/http { Created }
 import server/owned
 import server/row_ids { Id }
 import server/verbs { Verbs }
-import ./access { Purchases, Seller, User }
+import ./access { Developer, Purchases, Seller, User }
 import ./accounts { Email }
 import ./ledger
 import ./lines { Line, State }
 import ./money { Cents }
 import ./plugins { PluginIds }
-import ./titles
+import ./titles { Share }
 
 pub fn add_routes(edit router: http.Router<Text>) {
   router.change("POST /purchases", report_sale)
@@ -31,19 +31,23 @@ pub data Purchase is Row {
   customer_id: Int,
   seller_id: Int,
   reference: Text,
+  bundle_id: Int?,  // Set if it completed a bundle.
   paid_cents: Cents,
+  credit_cents: Cents,
   sold_at: Moment,
   refunded_at: Moment?,
 }
 
 pub Purchase is Json { writes_null = true }
 
-data LineView is Json {
+pub data LineView is Json {
   id: Int,
   plugin_id: Int,
   state: State,
   share_cents: Cents,
+  credited_cents: Cents,
   refunded_cents: Cents,
+  value_left_cents: Cents,
 }
 
 fn view_of(line: Line) -> LineView {
@@ -52,17 +56,63 @@ fn view_of(line: Line) -> LineView {
     plugin_id: line.plugin_id,
     state: line.state(),
     share_cents: line.share_cents,
+    credited_cents: line.credited_cents,
     refunded_cents: line.refunded_cents,
+    value_left_cents: line.value_left(),
   }
 }
 
-pub data Receipt is Json { purchase: format.Flat<Purchase>, lines: List<LineView> }
+pub data Receipt is Json {
+  purchase: format.Flat<Purchase>,
+  lines: List<LineView>,
+  credits: List<ledger.UsedCredit>,
+}
 
 pub fn receipt_for(edit tx: Tx, purchase: Purchase) -> Receipt {
   Receipt {
     purchase: format.Flat(purchase),
     lines: ledger.lines_of_purchase(edit tx, purchase.id.value).map(line => view_of(line)),
+    credits: ledger.credits_toward(edit tx, purchase.id.value),
   }
+}
+
+pub data NewPurchase {
+  customer_id: Int,
+  seller_id: Int,
+  reference: Reference,
+  bundle_id: Int? = none,
+  paid_cents: Cents,
+  credit_cents: Cents = 0,
+}
+
+fn reference_taken() -> error.Error {
+  error.conflict("that sale is already recorded", code: "reference_taken")
+}
+
+pub fn refuse_repeat(edit tx: Tx, developer: Developer, reference: Reference) {
+  earlier = tx.one<Int>("""
+    select id from {access.all_sales(developer)}
+    where reference = {reference} and seller_id = {access.developer_id}
+    """)
+  if earlier is not none { fail reference_taken() }
+}
+
+// Adds a purchase, with a line for each share.
+pub fn record(
+  edit tx: Tx,
+  sales: sql.Writable<Purchases, sql.Everyone>,
+  shares: [Share],
+  new: NewPurchase,
+) -> Purchase {
+  added = tx.execute_one<Purchase>("""
+    insert into {sales} (customer_id, seller_id, reference, bundle_id, paid_cents, credit_cents)
+    values ({new.customer_id}, {new.seller_id}, {new.reference}, {new.bundle_id}, {new.paid_cents},
+      {new.credit_cents})
+    on conflict (reference, seller_id) do nothing returning *
+    """)
+  purchase = added else fail reference_taken()
+  ledger.add_lines(edit tx, purchase.id.value, shares)
+  purchase
 }
 
 data NewSale is Json {
@@ -77,15 +127,15 @@ data NewSale is Json {
 fn report_sale(seller: Seller, edit tx: Tx, new: NewSale) -> Created<Receipt> {
   if new.plugin_ids.is_empty() { fail error.bad_request("a sale needs a plugin") }
 
-  sold = plugins.find_titles(edit tx, new.plugin_ids)
+  shares = titles.share_out(new.paid_cents, plugins.find_titles(edit tx, new.plugin_ids))
   customer_id = accounts.find_or_add_customer(edit tx, seller, new.customer_email)
-  purchase = tx.execute_one<Purchase>("""
-    insert into {access.sales(seller)} (customer_id, seller_id, reference, paid_cents)
-    values ({customer_id}, {access.account_id(seller.caller)}, {new.reference}, {new.paid_cents})
-    on conflict (seller_id, reference) do nothing returning *
-    """)
-    else fail error.conflict("that sale is already recorded", code: "reference_taken")
-  ledger.add_lines(edit tx, purchase.id.value, titles.share_out(new.paid_cents, sold))
+  purchase = record(edit tx, access.sales(seller), shares, NewPurchase {
+    customer_id,
+    seller_id: access.account_id(seller.caller),
+    reference: new.reference,
+    paid_cents: new.paid_cents,
+  })
+
   _ = ledger.settle(edit tx, ledger.lines_of_purchase(edit tx, purchase.id.value))
   Created(receipt_for(edit tx, purchase))
 }

@@ -29,6 +29,8 @@ fn refund_purchase(seller: Seller, edit tx: Tx, id: Int) -> Unwound {
 
   removed = lines.lost_with(ledger.lines_of_customer(edit tx, purchase.customer_id), id)
   tx.must_change("update {sales} set refunded_at = now() where id = {id}")
+
+  // If it completed a bundle, this frees its credit, which an earlier refund may have held back.
   refunds = ledger.settle(edit tx, ledger.lines_of_customer(edit tx, purchase.customer_id))
 
   Unwound {

@@ -92,3 +92,11 @@ pub fn cancel_title(plugin_id: Int) -> Reply { developer().post("/plugins/{plugi
 pub fn ask_price(customer: Person, bundle_id: Int) -> Reply {
   customer.client.get("/customers/{customer.id}/quotes/{bundle_id}")
 }
+
+pub fn check_out(customer: Person, bundle_id: Int, reference: Str, paid_cents: Int) -> Reply {
+  body = json.object()
+    .put("bundle_id", bundle_id)
+    .put("reference", reference)
+    .put("paid_cents", paid_cents)
+  developer().post("/customers/{customer.id}/completions", body.finish())
+}
