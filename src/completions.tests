@@ -2,8 +2,8 @@ import keys
 import tasks
 import server/scenarios
 import ./scenes {
-  Person, add_bundle, add_customer, add_plugin, add_reseller, ask_price, check_out, library, column,
-  developer, is_conflict, sell, test_keys, with_server,
+  Person, add_bundle, add_customer, add_plugin, add_reseller, ask_price, cancel_title, refund,
+  undelivered, check_out, library, column, developer, is_conflict, sell, test_keys, with_server,
 }
 
 with scenarios
@@ -107,5 +107,58 @@ test "of two checkouts at once that need the same credit, only one gets it" {
     expect replies.count(reply => reply.status() == 201) == 1
     expect replies.count(reply => is_conflict(reply, "price_changed")) == 1
     expect ann.client.get("/purchases/{first}").int_at("lines.0.credited_cents") == 10_000
+  })
+}
+
+test "refunding a completion returns what was paid for it, and frees its credit" {
+  with_server(() => {
+    Shop { ann, echo, tape, with_tape, with_room, .. } = open_shop()
+    unwound = refund(developer(), check_out(ann, with_tape, "second", 5_000).int_at("id"))
+    expect unwound.int_at("refunded_cents") == 5_000
+    expect unwound.json_at("removed_plugin_ids") == "[{tape}]"
+    expect library(ann) == [echo]
+    expect ask_price(ann, with_room).int_at("price_cents") == 5_000
+  })
+}
+
+test "a refund holds back what's paying for a bundle, until that's refunded too" {
+  with_server(() => {
+    Shop { ann, echo, tape, first, .. } = open_shop()
+    second = check_out(ann, add_bundle("Sale", 6_000, [echo, tape]), "second", 0).int_at("id")
+    expect refund(developer(), first).int_at("refunded_cents") == 4_000
+    expect library(ann) == [echo, tape]
+
+    unwound = refund(developer(), second)
+    expect column(unwound, "refunds", "purchase_id") == [first]
+    expect unwound.int_at("refunded_cents") == 6_000
+    expect library(ann).is_empty()
+  })
+}
+
+test "a promised title whose share was credited is counted once, and refunded once" {
+  with_server(() => {
+    Shop { ann, echo, tape, room, with_tape, .. } = open_shop()
+    second = check_out(ann, with_tape, "second", 5_000).int_at("id")
+    third = check_out(ann, add_bundle("Pair", 10_000, [tape, room]), "third", 5_000).int_at("id")
+    expect undelivered() == 5_000
+
+    expect cancel_title(tape).int_at("refunded_cents") == 5_000
+    expect column(developer().get("/refunds"), "items", "purchase_id") == [second]
+    expect library(ann) == [echo, room]
+    expect refund(developer(), third).int_at("refunded_cents") == 5_000
+    expect refund(developer(), second).int_at("refunded_cents") == 0
+  })
+}
+
+test "a refund and a checkout at once don't both get the same cents" {
+  with_server(() => {
+    Shop { ann, with_tape, first, .. } = open_shop()
+    replies = tasks.map_index(2, i => {
+      if i == 0 { check_out(ann, with_tape, "second", 5_000) } else { refund(developer(), first) }
+    })
+
+    is_sold = replies[0].status() == 201
+    expect is_sold or is_conflict(replies[0], "price_changed")
+    expect replies[1].int_at("refunded_cents") == if is_sold { 0 } else { 10_000 }
   })
 }

@@ -139,5 +139,20 @@ pub Migrations is db.Schema {
           where credit.line_id = line.id and purchase.refunded_at is null)
         """,
     ),
+    db_rules.drop("refunds_fit_share"),
+    db_rules.always(
+      "refunds_are_exact",
+      "line",
+      """
+        (select coalesce(sum(cents), 0) from refund where line_id = line.id) = case
+          when (select status from plugin where id = line.plugin_id) = 'canceled' then share_cents
+          when (select refunded_at from purchase where id = line.purchase_id) is null then 0
+          else share_cents - (
+            select coalesce(sum(credit.cents), 0)
+            from credit join purchase on purchase.id = credit.purchase_id
+            where credit.line_id = line.id and purchase.refunded_at is null)
+        end
+        """,
+    ),
   ]
 }
