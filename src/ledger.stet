@@ -41,6 +41,10 @@ pub fn lines_of_plugin(edit tx: Tx, _: Developer, plugin_id: Int) -> List<Line> 
   tx.all<Line>("select * from {all_lines()} where plugin_id = {plugin_id} order by id")
 }
 
+pub fn count_lines(edit tx: Tx, customer_id: Int) -> Int {
+  row.required(tx.one<Int>("select count(*) from {all_lines()} where customer_id = {customer_id}"))
+}
+
 data NewLine is Row { purchase_id: Int, plugin_id: Int, share_cents: Cents }
 
 pub fn add_lines(edit tx: Tx, purchase_id: Int, shares: [titles.Share]) {

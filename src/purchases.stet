@@ -97,6 +97,9 @@ pub fn refuse_repeat(edit tx: Tx, developer: Developer, reference: Reference) {
   if earlier is not none { fail reference_taken() }
 }
 
+// A quote or a refund reads all of a customer's lines.
+const max_lines_per_customer = 10_000
+
 // Adds a purchase, with a line for each share.
 pub fn record(
   edit tx: Tx,
@@ -111,6 +114,10 @@ pub fn record(
     on conflict (reference, seller_id) do nothing returning *
     """)
   purchase = added else fail reference_taken()
+  if ledger.count_lines(edit tx, new.customer_id) + shares.size > max_lines_per_customer {
+    fail error.conflict("that customer has too many purchase lines", code: "too_many_lines")
+  }
+
   ledger.add_lines(edit tx, purchase.id.value, shares)
   purchase
 }

@@ -1,0 +1,33 @@
+#!/usr/bin/env python3
+"""Takes the largest bundle, prices and customer that the limits allow through each route."""
+from server import add_plugin, call, ok, running, sale, timed
+
+MOST_CENTS = 100_000_000
+
+with running():
+    ids = [add_plugin(f"{n:0200}", MOST_CENTS, "promised") for n in range(500)]
+    bundle = timed("POST", "/bundles", dict(name="All", price_cents=MOST_CENTS, plugin_ids=ids))["id"]
+    assert call("POST", "/bundles", dict(name="More", price_cents=1, plugin_ids=ids + [0]))[0] == 400
+
+    # 19 purchases of all but the last title, which leave room for the bundle's 500 lines.
+    earlier = [ok("POST", "/purchases", sale("ann@example.com", f"{n}", ids[:-1], 5_000_000)) for n in range(19)]
+    customer = f"/customers/{earlier[0]['customer_id']}"
+
+    quote = timed("GET", f"{customer}/quotes/{bundle}")
+    assert quote["price_cents"] == 5_000_000 and len(quote["credits"]) == 19 * 499
+    completion = timed("POST", f"{customer}/completions", dict(bundle_id=bundle, reference="all", paid_cents=5_000_000))
+    assert len(timed("GET", f"{customer}/plugins")["plugins"]) == 500
+    assert len(timed("GET", f"/purchases/{completion['id']}")["credits"]) == 19 * 499
+    assert timed("GET", "/undelivered")["total_cents"] == MOST_CENTS
+
+    # That's 9,981 lines of the 10,000.
+    assert call("POST", "/purchases", sale("ann@example.com", "over", ids[:20], 0))[1]["code"] == "too_many_lines"
+    ok("POST", "/purchases", sale("ann@example.com", "full", ids[:19], 0))
+
+    timed("POST", f"/plugins/{ids[0]}/release")
+    refunded = timed("POST", f"/plugins/{ids[1]}/cancel")["refunded_cents"]
+    for purchase in earlier:
+        assert ok("POST", f"/purchases/{purchase['id']}/refund")["refunded_cents"] == 0
+    refunded += timed("POST", f"/purchases/{completion['id']}/refund")["refunded_cents"]
+    assert refunded == MOST_CENTS
+    assert timed("GET", "/undelivered")["total_cents"] == 0

@@ -1,0 +1,67 @@
+"""Starts the built program, and calls it. The scripts beside this one import it."""
+import contextlib
+import json
+import os
+import subprocess
+import time
+import urllib.error
+import urllib.request
+
+TOKEN = "a-developer-token-for-scripts"
+PORT = int(os.environ["PORT"])
+
+
+def call(method, path, body=None, port=PORT):
+    """Sends a request as the developer, and returns its status and its JSON."""
+    request = urllib.request.Request(
+        f"http://127.0.0.1:{port}{path}",
+        method=method,
+        data=None if body is None else json.dumps(body).encode(),
+        headers={"authorization": f"Bearer {TOKEN}", "content-type": "application/json"},
+    )
+    try:
+        with urllib.request.urlopen(request, timeout=600) as reply:
+            return reply.status, json.load(reply)
+    except urllib.error.HTTPError as refusal:
+        return refusal.code, json.load(refusal)
+
+
+def ok(method, path, body=None):
+    status, reply = call(method, path, body)
+    assert status in (200, 201), (method, path, status, reply)
+    return reply
+
+
+def timed(method, path, body=None):
+    start = time.monotonic()
+    reply = ok(method, path, body)
+    print(f"{time.monotonic() - start:6.2f} s  {method} {path}", flush=True)
+    return reply
+
+
+def add_plugin(name, price_cents, status="released"):
+    return ok("POST", "/plugins", dict(name=name, price_cents=price_cents, status=status))["id"]
+
+
+def sale(email, reference, plugin_ids, paid_cents):
+    return dict(customer_email=email, reference=reference, plugin_ids=plugin_ids, paid_cents=paid_cents)
+
+
+@contextlib.contextmanager
+def running(port=PORT):
+    settings = dict(os.environ, PORT=str(port), ADMIN_TOKEN=TOKEN)
+    with open(f"server-{port}.log", "w") as log:
+        server = subprocess.Popen([os.environ["PROGRAM"]], env=settings, stderr=log)
+    try:
+        deadline = time.monotonic() + 60
+        while True:
+            try:
+                call("GET", "/me", port=port)
+                break
+            except OSError:
+                assert server.poll() is None and time.monotonic() < deadline, "it didn't start"
+                time.sleep(0.1)
+        yield
+    finally:
+        server.terminate()
+        server.wait()
