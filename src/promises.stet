@@ -15,7 +15,11 @@ import ./titles { Status }
 pub fn add_routes(edit router: http.Router<Text>) {
   router.read("GET /undelivered", show_undelivered)
   router.change("POST /plugins/:id/release", release)
-  router.change("POST /plugins/:id/cancel", cancel)
+
+  // This reads and refunds every sale of the title.
+  router.with(http.Options { time_limit: 2m, cpu: 2s }, group => {
+    group.change("POST /plugins/:id/cancel", cancel)
+  })
 }
 
 data Undelivered is Json { total_cents: Int, titles: List<Promise> }
