@@ -14,3 +14,29 @@
 5. Nobody gets back more than they paid, and no money is lost: the shares of a sale add up to what was paid.
 6. What's shown as paid for undelivered work is what canceling every promised title would refund.
 7. A customer sees only their own purchases, and a reseller only their own sales.
+
+## Other rules
+**Sales**
+- A payment is shared among its titles by their list prices when it's recorded, or evenly if they're all free. Odd cents go to the shares that rounding cut the most, and then to the lowest plugin id.
+- A reported sale is recorded at whatever was paid, even if the customer already has the plugin. If one of its titles has been canceled, that share is refunded at once.
+- A promised title can be sold singly, as a pre-order.
+- A seller can use each `reference` once, even after a refund.
+- A customer is known by their email address, in lower case, and their first sale adds their account.
+
+**Completions**
+- Every unrefunded line for one of the bundle's titles counts, whoever sold it, even if the title is still promised or was bought twice. The oldest is used first, and what isn't needed stays on the line.
+- A quote reserves nothing, and a checkout is refused unless it pays the price as it is then. So a store should record the completion before it captures the payment.
+- There's no quote for a customer who has all of a bundle. So a bundle with no plugins isn't for sale, which is how to withdraw one.
+- A completion covers all of the bundle's titles. Its payment is shared by each title's part of the bundle's price, less the credit from that title. Credited money stays a share of the line that first paid it.
+
+**Refunds and cancellations**
+- Refunding a completion frees its credit to be used again. If the earlier purchase has been refunded already, that money is refunded instead.
+- A refund belongs to the purchase that took the money, and that purchase's seller pays it.
+- A reseller sees how much of their own sale has been credited, but isn't told which plugins a refund removes, since that would show what was bought elsewhere.
+- Only a promised title can be released or canceled, and neither can be undone.
+- A canceled title leaves every bundle, whose price falls by that title's part of it.
+- Other writes may wait up to 15 seconds for a large cancellation. One that needs longer, at several hundred thousand sales, may get 503 until sales are quiet.
+
+**Limits**
+- An amount is at most 100,000,000 cents. A bundle or a sale has up to 500 plugins, and a customer up to 10,000 purchase lines.
+- A name or a reference has up to 200 characters, and no two plugins, or two bundles, share a name.

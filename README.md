@@ -1,3 +1,68 @@
 # Complete Your Bundle
 
-A plugin seller's HTTP service, on Postgres. It credits earlier purchases toward bundles, and tracks promised plugins that haven't been released yet.
+A plugin seller's HTTP service, on Postgres. It credits earlier purchases toward bundles, tracks promised plugins until they're released or canceled, and works out refunds. It moves no money itself: the developer's store and the resellers report their sales, and are told what to refund. NOTES.md has the rules in detail, and the open questions.
+
+## Running it
+Postgres 14 or later has to be installed.
+
+    export ADMIN_TOKEN=$(openssl rand -hex 16)
+    stet run        # builds it, and serves http://127.0.0.1:8080 on a development database
+    stet release    # builds it for production, in out/
+
+A release needs ADMIN_TOKEN, which is the developer's, and DATABASE_URL. HOST and PORT say where it listens, and HOSTS lists the names that it answers to. Several copies can share a database.
+
+On an empty database, with the same ADMIN_TOKEN:
+
+    api() { path=$1; shift; curl -s "127.0.0.1:8080$path" -H "Authorization: Bearer $ADMIN_TOKEN" "$@"; echo; }
+
+    api /plugins --json '{"name": "Echo", "price_cents": 10000, "status": "released"}'
+    api /plugins --json '{"name": "Tape", "price_cents": 10000, "status": "promised"}'
+    api /bundles --json '{"name": "Studio", "price_cents": 15000, "plugin_ids": [1, 2]}'
+    api /purchases --json '{"customer_email": "ann@example.com", "reference": "A1", "plugin_ids": [1], "paid_cents": 10000}'
+
+    api /customers/2/quotes/1           # Echo's $100 is credited, so the price is $50
+    api /customers/2/completions --json '{"bundle_id": 1, "reference": "A2", "paid_cents": 5000}'
+    api /undelivered                    # $50 is held for Tape
+    api /plugins/2/cancel -X POST       # which refunds that $50
+    api '/refunds?is_paid=false'
+
+## Routes
+Every route but `GET /healthz` takes a bearer token. Amounts are whole cents, in one currency. A *seller* is a reseller or the developer.
+
+| Route | Who | What it does |
+|-|-|-|
+| `POST /accounts` | Developer | Adds an account: `email`, and `role` (`customer` or `reseller`) |
+| `GET /accounts?email=` | Developer | Lists accounts |
+| `POST /accounts/:id/token` | Developer | Issues the account's token, and ends its last one |
+| `GET /me` | Any | The caller's account |
+| `POST /plugins` | Developer | Adds a plugin: `name`, `price_cents`, and `status` (`promised` or `released`) |
+| `PATCH /plugins/:id` | Developer | Changes its name or price |
+| `GET /plugins?status=`, `GET /plugins/:id` | Any | The catalog |
+| `POST /bundles`, `PATCH /bundles/:id` | Developer | Adds or changes a bundle: `name`, `price_cents`, `plugin_ids` |
+| `GET /bundles`, `GET /bundles/:id` | Any | The bundles |
+| `POST /purchases` | Seller | Reports a sale that uses no credit, of one plugin or of a bundle's: `customer_email`, `reference`, `plugin_ids`, `paid_cents` |
+| `GET /purchases?customer_id=&reference=` | Any | The caller's own purchases or sales. The developer sees all |
+| `GET /purchases/:id` | The same | One purchase, with each line's state, share and value left |
+| `GET /customers/:id/plugins` | That customer, developer | The plugins that they have, or are promised |
+| `GET /customers/:id/quotes/:bundle_id` | That customer, developer | The price to complete a bundle, and the lines that count toward it |
+| `POST /customers/:id/completions` | Developer | Sells the bundle at that price: `bundle_id`, `reference`, `paid_cents` |
+| `POST /purchases/:id/refund` | Its seller, developer | Refunds a whole purchase |
+| `POST /plugins/:id/release` | Developer | Fulfills the title's promised lines |
+| `POST /plugins/:id/cancel` | Developer | Refunds the title's share of every sale |
+| `GET /undelivered` | Developer | What's been paid for each promised title, and the total |
+| `GET /refunds?is_paid=&purchase_id=` | Any | The refunds of the purchases that the caller can see |
+| `POST /refunds/:id/paid` | Its seller, developer | Records that the money has been sent back |
+
+A list has up to 100 `items`, and a `next` to pass as `after`. A write may be sent again under the same `Idempotency-Key` header. A refusal has an `error`, and often a `code`, such as `price_changed`, `nothing_missing`, `reference_taken`, `already_refunded` or `not_promised`.
+
+## How sure it is
+**Proved** for every input, of the functions that work out the amounts from a customer's purchase lines:
+- A completion price is the bundle's price less the value left on the lines that count, and never below zero. The price and the credit add up to the bundle's price.
+- A quote draws on each line once, and only for cents that aren't already credited.
+- The shares of a sale or a completion add up to exactly what was paid.
+- A customer has a plugin just when an unrefunded purchase covers it and it isn't canceled. Refunding a purchase removes just the plugins that no other purchase covers.
+- What's refunded for a canceled title comes to exactly its share. A refunded purchase returns each other share, less what's paying for a bundle. No line returns more than its share.
+
+**Checked by the database** at every commit: no line is credited beyond its share, each line's refunds are exactly what's due, shares and credits add up to their purchase, and a share is never edited.
+
+**Only tested:** the SQL that loads the lines and saves the results, and the routes that call those functions; that shares follow list prices and credit comes from the oldest line; releases and the undelivered report; a bundle's price after a cancellation; who can see what; and races, crashes and retries. Generated histories are compared with a model that follows each cent. The scripts in test/ run the built server at its limits and as two copies, and slow/popular_title.py cancels a title with 100,000 sales, which takes about 8 seconds.
