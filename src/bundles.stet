@@ -90,8 +90,8 @@ pub fn drop_title(edit tx: Tx, developer: Developer, plugin_id: Int) {
     """)
 
   for bundle in affected {
-    shares = titles.share_out(bundle.price_cents, plugins.find_titles(edit tx, bundle.plugin_ids))
-    price = shares.filter(share => share.plugin_id != plugin_id).sum(share => Int(share.cents))
+    included = plugins.find_titles(edit tx, bundle.plugin_ids)
+    price = titles.price_without(plugin_id, bundle.price_cents, included)
     tx.must_change("""
       update {access.editable_bundles(developer)} set price_cents = {price}
       where id = {bundle.id.value}

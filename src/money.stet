@@ -4,6 +4,11 @@ import decimal
 // Up to a million dollars.
 pub type Cents = Int where 0 <= it <= 100_000_000
 
+// Whether `cents` is less than a cent from `total * weight / whole`.
+pub spec fn is_in_proportion(cents: Int, total: Int, weight: Int, whole: Int) -> Bool {
+  (cents * whole - total * weight).abs() < whole
+}
+
 // Splits `total` in proportion to `weights`, or evenly if they're all zero. Odd cents go to the
 // shares that rounding cut the most, and then to the earliest.
 pub fn split(total: Cents, weights: [Cents]) -> List<Cents> {
@@ -11,11 +16,14 @@ pub fn split(total: Cents, weights: [Cents]) -> List<Cents> {
   claim result.size == weights.size
   claim result.sum() == total
 
-  // Each share is less than a cent from its exact proportion.
   claim if weights.sum() > 0 {
     every i in 0..weights.size {
-      (result[i] * weights.sum() - total * weights[i]).abs() < weights.sum()
+      is_in_proportion(result[i], total, weights[i], weights.sum())
     }
+  }
+
+  claim if weights.sum() == 0 {
+    every i in 0..weights.size { is_in_proportion(result[i], total, 1, weights.size) }
   }
 
   is_even = weights.all(weight => weight == 0)

@@ -1,4 +1,6 @@
 // The price to complete a bundle, worked out on plain values.
+part proofs/pricing
+
 import json { Json }
 import ./lines { Line }
 import ./money { Cents }
@@ -29,6 +31,21 @@ spec fn counts(line: Line, bundle: [Title]) -> Bool {
     and any title in bundle { title.id == line.plugin_id }
 }
 
+spec fn credit_from(plugin_id: Int, credits: [Credit]) -> Int {
+  credits.filter(credit => credit.plugin_id == plugin_id).sum(credit => credit.cents)
+}
+
+// What's left to pay of a title's part of the bundle's price, after the credit from that title.
+spec fn unpaid(part: Share, credits: [Credit]) -> Int {
+  max(part.cents - credit_from(part.plugin_id, credits), 0)
+}
+
+spec fn are_distinct(parts: [Share]) -> Bool {
+  every i in 0..parts.size {
+    every j in 0..i { parts[i].plugin_id != parts[j].plugin_id }
+  }
+}
+
 // `history` is all of the customer's lines, oldest first. Returns none if they have every title.
 pub fn quote(bundle_price: Cents, bundle: [Title], history: [Line]) -> Quote? {
   spec counted = history.filter(line => counts(line, bundle))
@@ -57,6 +74,23 @@ pub fn quote(bundle_price: Cents, bundle: [Title], history: [Line]) -> Quote? {
       and every i in 0..bundle.size { offer.shares[i].plugin_id == bundle[i].id }
   }
 
+  // The payment is shared by what's left to pay for each title.
+  claim if result is some(offer) {
+    parts = titles.share_out(bundle_price, bundle)
+    whole = parts.sum(part => unpaid(part, offer.credits))
+    whole == 0 or every i in 0..bundle.size {
+      weight = unpaid(parts[i], offer.credits)
+      money.is_in_proportion(offer.shares[i].cents, offer.price_cents, weight, whole)
+    }
+  }
+
+  // No title is charged for again, and so none can refund more than is left to pay for it.
+  claim if result is some(offer) {
+    parts = titles.share_out(bundle_price, bundle)
+    not are_distinct(parts)
+      or every i in 0..bundle.size { offer.shares[i].cents <= unpaid(parts[i], offer.credits) }
+  }
+
   owned = lines.owned_plugins(history)
   missing = bundle.filter(title => not owned.has(title.id))
   if missing.is_empty() { return none }
@@ -66,6 +100,7 @@ pub fn quote(bundle_price: Cents, bundle: [Title], history: [Line]) -> Quote? {
   })
 
   (credits, price_cents) = draw_credit(bundle_price, counting)
+  proof unpaid_covers_the_price(titles.share_out(bundle_price, bundle), credits)
 
   Quote {
     bundle_price_cents: bundle_price,
@@ -109,6 +144,9 @@ fn less_credit(bundle_price: Cents, bundle: [Title], credits: [Credit]) -> List<
   require not bundle.is_empty()
   claim result.size == bundle.size
   claim every i in 0..bundle.size { result[i].id == bundle[i].id }
+  claim every i in 0..bundle.size {
+    result[i].price_cents == unpaid(titles.share_out(bundle_price, bundle)[i], credits)
+  }
 
   parts = titles.share_out(bundle_price, bundle)
   List.filled_by(bundle.size, i => {
