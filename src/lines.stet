@@ -67,6 +67,8 @@ pub fn lost_with(lines: [Line], purchase_id: Int) -> Set<Int> {
 
 // Returns how much of the line can still be credited toward a bundle.
 pub fn Line.value_left(self) -> Cents {
+  claim result == if covers(self, @plugin_id) { @share_cents - @credited_cents } else { 0 }
+
   if @is_active() { @share_cents - @credited_cents } else { 0 }
 }
 
@@ -99,11 +101,15 @@ pub fn Line.refund_due(self) -> Cents {
 pub data Repayment is Json { line_id: Int, purchase_id: Int, plugin_id: Int, cents: Cents }
 
 spec fn repays(repayment: Repayment, line: Line) -> Bool {
-  repayment.line_id == line.id and repayment.cents == line.refund_due()
+  repayment.line_id == line.id
+    and repayment.purchase_id == line.purchase_id
+    and repayment.plugin_id == line.plugin_id
+    and repayment.cents == line.refund_due()
 }
 
 pub fn repayments(lines: [Line]) -> List<Repayment> {
   claim result.size == lines.count(line => line.refund_due() > 0)
+  claim result.sum(each => each.cents) == lines.sum(line => line.refund_due())
   claim every repayment in result {
     any line in lines { repays(repayment, line) }
   }
@@ -120,4 +126,8 @@ pub fn repayments(lines: [Line]) -> List<Repayment> {
   })
 }
 
-pub fn total_of(repayments: [Repayment]) -> Int { repayments.sum(each => Int(each.cents)) }
+pub fn total_of(repayments: [Repayment]) -> Int {
+  claim result == repayments.sum(each => each.cents)
+
+  repayments.sum(each => Int(each.cents))
+}

@@ -31,6 +31,20 @@ spec fn counts(line: Line, bundle: [Title]) -> Bool {
     and any title in bundle { title.id == line.plugin_id }
 }
 
+spec fn is_missing(title: Title, history: [Line]) -> Bool {
+  not (any line in history { lines.covers(line, title.id) })
+}
+
+spec fn uncredited(line: Line) -> Int { line.share_cents - line.credited_cents }
+
+// Whether the credit names this line, and says what it had left.
+spec fn is_from(credit: Credit, line: Line) -> Bool {
+  credit.line_id == line.id
+    and credit.purchase_id == line.purchase_id
+    and credit.plugin_id == line.plugin_id
+    and credit.value_left_cents == uncredited(line)
+}
+
 spec fn credit_from(plugin_id: Int, credits: [Credit]) -> Int {
   credits.filter(credit => credit.plugin_id == plugin_id).sum(credit => credit.cents)
 }
@@ -49,22 +63,37 @@ spec fn are_distinct(parts: [Share]) -> Bool {
 // `history` is all of the customer's lines, oldest first. Returns none if they have every title.
 pub fn quote(bundle_price: Cents, bundle: [Title], history: [Line]) -> Quote? {
   spec counted = history.filter(line => counts(line, bundle))
-  spec value = counted.sum(line => line.share_cents - line.credited_cents)
+  spec value = counted.sum(line => uncredited(line))
+  spec lacking = bundle.filter(title => is_missing(title, history))
 
   claim (result is none) == every title in bundle {
     any line in history { lines.covers(line, title.id) }
   }
 
   claim if result is some(offer) {
-    offer.price_cents == max(bundle_price - value, 0)
+    offer.missing_plugin_ids == lacking.map(title => title.id)
+      and offer.missing_list_price_cents == lacking.sum(title => title.price_cents)
+  }
+
+  claim if result is some(offer) {
+    offer.bundle_price_cents == bundle_price
+      and offer.price_cents == max(bundle_price - value, 0)
       and offer.price_cents + offer.credits.sum(credit => credit.cents) == bundle_price
   }
 
   // Each line is drawn on once, and only for cents that haven't been credited before.
   claim if result is some(offer) {
     offer.credits.size == counted.size and every i in 0..counted.size {
-      offer.credits[i].line_id == counted[i].id
+      is_from(offer.credits[i], counted[i])
         and counted[i].credited_cents + offer.credits[i].cents <= counted[i].share_cents
+    }
+  }
+
+  // A line is only drawn on for what the older ones can't pay.
+  claim if result is some(offer) {
+    every i in 0..counted.size {
+      needed = max(bundle_price - counted[..i].sum(line => uncredited(line)), 0)
+      offer.credits[i].cents == min(uncredited(counted[i]), needed)
     }
   }
 
@@ -93,12 +122,15 @@ pub fn quote(bundle_price: Cents, bundle: [Title], history: [Line]) -> Quote? {
 
   owned = lines.owned_plugins(history)
   missing = bundle.filter(title => not owned.has(title.id))
+  prove missing == lacking
   if missing.is_empty() { return none }
+  prove is_missing(missing[0], history) and bundle.has(missing[0])
 
   counting = history.filter(line => {
     line.is_active() and bundle.any(title => title.id == line.plugin_id)
   })
 
+  prove counting == counted
   (credits, price_cents) = draw_credit(bundle_price, counting)
   proof unpaid_covers_the_price(titles.share_out(bundle_price, bundle), credits)
 
@@ -114,11 +146,13 @@ pub fn quote(bundle_price: Cents, bundle: [Title], history: [Line]) -> Quote? {
 
 // Takes value from each line in turn, until the price is met. Also returns what's left to pay.
 fn draw_credit(price: Cents, counting: [Line]) -> (List<Credit>, Cents) {
-  claim result.1 == max(price - counting.sum(line => line.value_left()), 0)
+  proved require every line in counting { line.is_active() }
+  claim result.1 == max(price - counting.sum(line => uncredited(line)), 0)
   claim result.1 + result.0.sum(credit => credit.cents) == price
   claim result.0.size == counting.size
   claim every i in 0..counting.size {
-    result.0[i].line_id == counting[i].id and result.0[i].cents <= counting[i].value_left()
+    needed = max(price - counting[..i].sum(line => uncredited(line)), 0)
+    is_from(result.0[i], counting[i]) and result.0[i].cents == min(uncredited(counting[i]), needed)
   }
 
   var credits = List<Credit>(), unpaid = price
