@@ -1,5 +1,5 @@
 // Runs generated histories on the server, and on a model that follows each cent by itself. The
-// model takes the shares of a sale and the contents of a bundle from the server's replies.
+// model keeps its own catalog and works out every amount. It takes only ids from the server.
 import json
 import keys
 import server/scenarios { Reply }
@@ -9,14 +9,75 @@ with scenarios
 with Keys, keys.KeyChecks = test_keys()
 
 data Cent { purchase: Int, plugin: Int, spent_on: Int? = none, is_returned: Bool = false }
-data Order { id: Int, customer: Int, plugins: List<Int>, is_refunded: Bool = false }
+
+data Order {
+  id: Int,
+  customer: Int,
+  plugins: List<Int>,
+  credit: Int = 0,
+  is_refunded: Bool = false,
+}
+
+data Bundle { price: Int, plugins: List<Int> }
 
 data Model {
+  prices: Map<Int, Int> = Map(),
+  promised: Set<Int> = Set(),
+  canceled: Set<Int> = Set(),
+  bundles: Map<Int, Bundle> = Map(),
   orders: List<Order> = [],
   cents: List<Cent> = [],  // Oldest first.
-  promised: Set<Int>,
-  canceled: Set<Int> = Set(),
 }
+
+// ## The catalog
+
+// Deals out a cent at a time, to the first of those who are furthest short of their exact part.
+fn deal(total: Int, prices: [Int]) -> List<Int> {
+  weights = prices.map(price => if prices.sum() == 0 { 1 } else { price })
+  var dealt = List.filled(weights.size, 0)
+  for _ in 0..total {
+    excess = List.filled_by(weights.size, i => dealt[i] * weights.sum() - total * weights[i])
+    dealt[excess.find_min_by(each => each) else panic("there's a title")] += 1
+  }
+
+  dealt
+}
+
+fn Model.list_prices(self, plugins: [Int]) -> List<Int> { plugins.map(plugin => @prices[plugin]) }
+
+fn Model.add_plugin(edit self, name: Str, price: Int, is_promised: Bool) -> Int {
+  id = scenes.add_plugin(name, price, if is_promised { :promised } else { :released })
+  @prices[id] = price
+  if is_promised { @promised.add(id) }
+  id
+}
+
+fn Model.add_bundle(edit self, name: Str, price: Int, plugins: List<Int>) -> Int {
+  id = scenes.add_bundle(name, price, plugins)
+  @bundles[id] = Bundle { price, plugins }
+  id
+}
+
+fn set_price(path: Str, price: Int) {
+  expect developer().patch(path, json.object().put("price_cents", price).finish()).status() == 200
+}
+
+// Puts the plugin in the bundle, or takes it out if it's there.
+fn Model.toggle(edit self, bundle_id: Int, plugin: Int) {
+  var plugins = @bundles[bundle_id].plugins
+  if plugins.has(plugin) { plugins.retain(each => each != plugin) } else { plugins.push(plugin) }
+
+  body = json.object().put("plugin_ids", plugins).finish()
+  reply = developer().patch("/bundles/{bundle_id}", body)
+  if @canceled.has(plugin) {
+    expect scenes.is_conflict(reply, "plugin_canceled")
+  } else {
+    expect reply.status() == 200
+    @bundles[bundle_id].plugins = plugins.sorted()
+  }
+}
+
+// ## What customers have, and are owed
 
 fn Model.standing(self, customer: Int) -> List<Order> {
   @orders.filter(order => order.customer == customer and not order.is_refunded)
@@ -26,51 +87,78 @@ fn Model.has(self, customer: Int, plugin: Int) -> Bool {
   not @canceled.has(plugin) and @standing(customer).any(order => order.plugins.has(plugin))
 }
 
-fn Model.add(edit self, customer: Int, receipt: Reply, paid: Int) {
-  (id, plugins) = (receipt.int_at("id"), column(receipt, "lines", "plugin_id"))
-  shares = column(receipt, "lines", "share_cents")
-  expect shares.sum() == paid
-
-  for i, plugin in plugins { @cents.grow_by(shares[i], Cent { purchase: id, plugin }) }
-  @orders.push(Order { id, customer, plugins })
+fn Model.held_for(self, plugin: Int) -> Int {
+  @cents.count(cent => cent.plugin == plugin and not cent.is_returned)
 }
 
-// A cent goes back once its title is canceled, or once nothing that it paid for is left.
-fn Model.return_cents(edit self) {
+fn Model.count_waiting(self, plugin: Int) -> Int {
+  @orders.count(order => not order.is_refunded and order.plugins.has(plugin))
+}
+
+// A cent goes back once its title is canceled, or once nothing that it paid for is left. Returns
+// how many have just gone back.
+fn Model.return_cents(edit self) -> Int {
   refunded = @orders.filter(order => order.is_refunded).map(order => order.id)
+  var count = 0
   for edit cent in @cents {
     if cent.spent_on is some(id) and refunded.has(id) { cent.spent_on = none }
+    if cent.is_returned { continue }
     if @canceled.has(cent.plugin) or (refunded.has(cent.purchase) and cent.spent_on is none) {
       cent.is_returned = true
+      count += 1
     }
   }
+
+  count
 }
 
-fn Model.complete(edit self, customer: Person, bundle_id: Int, reference: Str) {
-  bundle = developer().get("/bundles/{bundle_id}")
-  (plugins, price) =
-    (json.decode<List<Int>>(bundle.json_at("plugin_ids")), bundle.int_at("price_cents"))
+// ## Sales, and how they end
+
+fn Model.add(edit self, order: Order, shares: [Int]) {
+  for i, plugin in order.plugins {
+    @cents.grow_by(shares[i], Cent { purchase: order.id, plugin })
+  }
+
+  @orders.push(order)
+  _ = @return_cents()
+}
+
+fn Model.sell(edit self, customer: Person, plugins: List<Int>, paid: Int) {
+  id = scenes.sell(developer(), customer.email, "{@orders.size}", plugins, paid).int_at("id")
+  order = Order { id, customer: customer.id, plugins: plugins.sorted() }
+  @add(order, deal(paid, @list_prices(order.plugins)))
+}
+
+fn Model.complete(edit self, customer: Person, bundle_id: Int) {
+  Bundle { price, plugins } = copy @bundles[bundle_id]
   offer = scenes.ask_price(customer, bundle_id)
-  if plugins.all(plugin => @has(customer.id, plugin)) {
-    expect offer.status() == 409
+  missing = plugins.filter(plugin => not @has(customer.id, plugin))
+  if missing.is_empty() {
+    expect scenes.is_conflict(offer, "nothing_missing")
     return
   }
 
   theirs = @standing(customer.id).map(order => order.id)
-  var spent = List<Int>()
+  var spent = List<Int>(), unpaid = deal(price, @list_prices(plugins))
   for i, cent in @cents {
+    at = plugins.find(cent.plugin) else continue
     is_free = cent.spent_on is none and not cent.is_returned
-    if is_free and theirs.has(cent.purchase) and plugins.has(cent.plugin) and spent.size < price {
+    if is_free and theirs.has(cent.purchase) and spent.size < price {
       spent.push(i)
+      if unpaid[at] > 0 { unpaid[at] -= 1 }
     }
   }
 
   to_pay = price - spent.size
+  shares = deal(to_pay, unpaid)
   expect offer.int_at("price_cents") == to_pay
-  receipt = scenes.check_out(customer, bundle_id, reference, to_pay)
-  expect column(receipt, "lines", "plugin_id") == plugins
-  for i in spent { @cents[i].spent_on = receipt.int_at("id") }
-  @add(customer.id, receipt, to_pay)
+  expect column(offer, "shares", "cents") == shares
+  expect offer.json_at("missing_plugin_ids") == json.encode(missing)
+  expect offer.int_at("missing_list_price_cents") == @list_prices(missing).sum()
+
+  id = scenes.check_out(customer, bundle_id, "{@orders.size}", to_pay).int_at("id")
+  for i in spent { @cents[i].spent_on = id }
+  @add(Order { id, customer: customer.id, plugins, credit: spent.size }, shares)
 }
 
 fn Model.refund(edit self, at: Int) {
@@ -83,23 +171,74 @@ fn Model.refund(edit self, at: Int) {
   @orders[at].is_refunded = true
   lost = had.filter(plugin => not @has(order.customer, plugin))
   expect reply.json_at("removed_plugin_ids") == json.encode(lost)
+  expect reply.int_at("refunded_cents") == @return_cents()
 }
 
-fn Model.end_promise(edit self, plugin: Int, how: Str) {
-  status = developer().post("/plugins/{plugin}/{how}", "").status()
-  expect status == if @promised.has(plugin) { 200 } else { 409 }
-  if @promised.has(plugin) and how == "cancel" { @canceled.add(plugin) }
+// Returns the reply, or none if the promise had already ended.
+fn Model.end_promise(edit self, plugin: Int, how: Str) -> Reply? {
+  reply = developer().post("/plugins/{plugin}/{how}", "")
+  expect reply.status() == if @promised.has(plugin) { 200 } else { 409 }
+  if not @promised.has(plugin) { return none }
   @promised.retain(each => each != plugin)
+  reply
 }
 
-fn Model.compare(self, customers: [Person], plugins: [Int]) {
-  for customer in customers {
-    expect scenes.library(customer) == plugins.filter(plugin => @has(customer.id, plugin))
+fn Model.release(edit self, plugin: Int) {
+  reply = @end_promise(plugin, "release") else return
+  expect reply.int_at("fulfilled_lines") == @count_waiting(plugin)
+  expect reply.int_at("delivered_cents") == @held_for(plugin)
+}
+
+fn Model.cancel(edit self, plugin: Int) {
+  reply = @end_promise(plugin, "cancel") else return
+  @canceled.add(plugin)
+  expect reply.int_at("refunded_cents") == @return_cents()
+
+  for id in @bundles.keys() {
+    Bundle { price, plugins } = copy @bundles[id]
+    at = plugins.find(plugin) else continue
+    @bundles[id] = Bundle {
+      price: price - deal(price, @list_prices(plugins))[at],
+      plugins: plugins.filter(each => each != plugin),
+    }
   }
+}
 
-  expect scenes.undelivered()
-    == @cents.count(cent => @promised.has(cent.plugin) and not cent.is_returned)
+// ## Comparing
 
+fn Model.compare_bundles(self) {
+  listed = developer().get("/bundles")
+  for i, bundle in @bundles.values() {
+    expect listed.int_at("items.{i}.price_cents") == bundle.price
+    expect listed.json_at("items.{i}.plugin_ids") == json.encode(bundle.plugins)
+  }
+}
+
+fn Model.compare_undelivered(self) {
+  (report, promised) = (developer().get("/undelivered"), @promised.keys())
+  expect column(report, "titles", "plugin_id") == promised
+  expect column(report, "titles", "lines") == promised.map(plugin => @count_waiting(plugin))
+  expect column(report, "titles", "paid_cents") == promised.map(plugin => @held_for(plugin))
+  expect report.int_at("total_cents") == promised.sum(plugin => @held_for(plugin))
+}
+
+fn Model.compare_receipt(self, order: Order) {
+  receipt = developer().get("/purchases/{order.id}")
+  expect column(receipt, "lines", "plugin_id") == order.plugins
+  expect receipt.int_at("credit_cents") == order.credit
+
+  for i, plugin in order.plugins {
+    share = @cents.filter(cent => cent.purchase == order.id and cent.plugin == plugin)
+    line = "lines.{i}"
+    expect receipt.int_at("{line}.share_cents") == share.size
+    expect receipt.int_at("{line}.refunded_cents") == share.count(cent => cent.is_returned)
+    expect receipt.int_at("{line}.credited_cents") == share.count(cent => cent.spent_on is not none)
+    expect receipt.int_at("{line}.value_left_cents")
+      == share.count(cent => cent.spent_on is none and not cent.is_returned)
+  }
+}
+
+fn Model.compare_refunds(self) {
   var returned = Map<(Int, Int), Int>(), refunded = Map<(Int, Int), Int>()
   for cent in @cents {
     if cent.is_returned { returned.increment((cent.purchase, cent.plugin)) }
@@ -113,6 +252,19 @@ fn Model.compare(self, customers: [Person], plugins: [Int]) {
   expect refunded == returned
 }
 
+fn Model.compare(self, customers: [Person]) {
+  for customer in customers {
+    expect scenes.library(customer) == @prices.keys().filter(plugin => @has(customer.id, plugin))
+  }
+
+  @compare_bundles()
+  @compare_undelivered()
+  @compare_refunds()
+  for order in @orders { @compare_receipt(order) }
+}
+
+// ## Histories
+
 type Choice = Int where 0 <= it < 4
 type Paid = Int where 0 <= it <= 40
 
@@ -124,43 +276,45 @@ type Step =
   | refund(order: Paid)
   | cancel(plugin: Choice)
   | release(plugin: Choice)
+  | price_plugin(plugin: Choice, price: Paid)
+  | price_bundle(bundle: Choice, price: Paid)
+  | toggle(bundle: Choice, plugin: Choice)
 
 fn play(steps: [Step]) {
   (ann, bo) = (scenes.add_customer("ann"), scenes.add_customer("bo"))
   people = [copy ann, copy ann, copy ann, copy bo]
-  (a, b) = (scenes.add_plugin("A", 10), scenes.add_plugin("B", 7))
-  (c, d) = (scenes.add_plugin("C", 13, :promised), scenes.add_plugin("D", 0, :promised))
+
+  var model = Model {}
+  (a, b) = (model.add_plugin("A", 10, false), model.add_plugin("B", 7, false))
+  (c, d) = (model.add_plugin("C", 13, true), model.add_plugin("D", 0, true))
   plugins = [a, b, c, d]
   bundles = [
-    scenes.add_bundle("AB", 14, [a, b]),
-    scenes.add_bundle("AC", 9, [a, c]),
-    scenes.add_bundle("BCD", 17, [b, c, d]),
-    scenes.add_bundle("All", 25, [a, b, c, d]),
+    model.add_bundle("AB", 14, [a, b]),
+    model.add_bundle("AC", 9, [a, c]),
+    model.add_bundle("BCD", 17, [b, c, d]),
+    model.add_bundle("All", 25, [a, b, c, d]),
   ]
 
-  var model = Model { promised: Set.of([c, d]) }
-  for i, step in steps {
+  for step in steps {
     match step {
-      :buy_one(who, at, paid) => {
-        receipt = scenes.sell(developer(), people[who].email, "{i}", [plugins[at]], paid)
-        model.add(people[who].id, receipt, paid)
-      }
-      :buy_two(who, at, paid) => {
-        pair: List<Int> = [plugins[at], plugins[(at + 1) % 4]]
-        model.add(
-          people[who].id,
-          scenes.sell(developer(), people[who].email, "{i}", pair, paid),
-          paid,
-        )
-      }
-      :complete(who, at) => model.complete(people[who], bundles[at], "{i}")
+      :buy_one(who, at, paid) => model.sell(people[who], [plugins[at]], paid)
+      :buy_two(who, at, paid) => model.sell(people[who], [plugins[at], plugins[(at + 1) % 4]], paid)
+      :complete(who, at) => model.complete(people[who], bundles[at])
       :refund(at) => if not model.orders.is_empty() { model.refund(at % model.orders.size) }
-      :cancel(at) => model.end_promise(plugins[at], "cancel")
-      :release(at) => model.end_promise(plugins[at], "release")
+      :cancel(at) => model.cancel(plugins[at])
+      :release(at) => model.release(plugins[at])
+      :price_plugin(at, price) => {
+        set_price("/plugins/{plugins[at]}", price)
+        model.prices[plugins[at]] = price
+      }
+      :price_bundle(at, price) => {
+        set_price("/bundles/{bundles[at]}", price)
+        model.bundles[bundles[at]].price = price
+      }
+      :toggle(bundle, at) => model.toggle(bundles[bundle], plugins[at])
     }
 
-    model.return_cents()
-    model.compare([ann, bo], plugins)
+    model.compare([ann, bo])
   }
 
   // Canceling every promise refunds just what was shown as undelivered.
@@ -173,7 +327,7 @@ fn play(steps: [Step]) {
 }
 
 // Every history has the same length, since a short one seldom reuses any credit.
-test "the server agrees with a model that follows each cent" (steps: [Step; 14]) {
+test "the server agrees with a model that follows each cent" (steps: [Step; 24]) {
   set_time_limit(5m)
   with_server(() => play(steps))
 }
@@ -189,5 +343,22 @@ test "they agree when a chain of credits is unwound from its middle" {
     :cancel(2),
     :refund(1),
     :refund(3),
+  ]))
+}
+
+test "they agree when the catalog changes between a sale and a cancellation" {
+  with_server(() => play([
+    :buy_two(0, 1, 19),
+    :price_plugin(2, 40),
+    :price_bundle(3, 37),
+    :complete(0, 3),
+    :toggle(0, 2),
+    :price_plugin(0, 0),
+    :complete(3, 0),
+    :toggle(1, 0),
+    :cancel(2),
+    :toggle(1, 2),
+    :complete(0, 1),
+    :complete(3, 3),
   ]))
 }
