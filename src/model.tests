@@ -13,10 +13,13 @@ data Cent { purchase: Int, plugin: Int, spent_on: Int? = none, is_returned: Bool
 data Order {
   id: Int,
   customer: Int,
+  seller: Int,
   plugins: List<Int>,
   credit: Int = 0,
   is_refunded: Bool = false,
 }
+
+data Payout { purchase: Int, plugin: Int, cents: Int, is_paid: Bool = false }
 
 data Bundle { price: Int, plugins: List<Int> }
 
@@ -27,6 +30,13 @@ data Model {
   bundles: Map<Int, Bundle> = Map(),
   orders: List<Order> = [],
   cents: List<Cent> = [],  // Oldest first.
+  payouts: List<Payout> = [],
+}
+
+const developer_id = 1
+
+fn is_party_to(person: Person, order: Order) -> Bool {
+  person.id == developer_id or person.id == order.seller or person.id == order.customer
 }
 
 // ## The catalog
@@ -99,17 +109,18 @@ fn Model.count_waiting(self, plugin: Int) -> Int {
 // how many have just gone back.
 fn Model.return_cents(edit self) -> Int {
   refunded = @orders.filter(order => order.is_refunded).map(order => order.id)
-  var count = 0
+  var returned = Map<(Int, Int), Int>()
   for edit cent in @cents {
     if cent.spent_on is some(id) and refunded.has(id) { cent.spent_on = none }
     if cent.is_returned { continue }
     if @canceled.has(cent.plugin) or (refunded.has(cent.purchase) and cent.spent_on is none) {
       cent.is_returned = true
-      count += 1
+      returned.increment((cent.purchase, cent.plugin))
     }
   }
 
-  count
+  for (purchase, plugin), cents in returned { @payouts.push(Payout { purchase, plugin, cents }) }
+  returned.values().sum()
 }
 
 // ## Sales, and how they end
@@ -123,9 +134,9 @@ fn Model.add(edit self, order: Order, shares: [Int]) {
   _ = @return_cents()
 }
 
-fn Model.sell(edit self, customer: Person, plugins: List<Int>, paid: Int) {
-  id = scenes.sell(developer(), customer.email, "{@orders.size}", plugins, paid).int_at("id")
-  order = Order { id, customer: customer.id, plugins: plugins.sorted() }
+fn Model.sell(edit self, seller: Person, customer: Person, plugins: List<Int>, paid: Int) {
+  id = scenes.sell(seller.client, customer.email, "{@orders.size}", plugins, paid).int_at("id")
+  order = Order { id, customer: customer.id, seller: seller.id, plugins: plugins.sorted() }
   @add(order, deal(paid, @list_prices(order.plugins)))
 }
 
@@ -158,20 +169,46 @@ fn Model.complete(edit self, customer: Person, bundle_id: Int) {
 
   id = scenes.check_out(customer, bundle_id, "{@orders.size}", to_pay).int_at("id")
   for i in spent { @cents[i].spent_on = id }
-  @add(Order { id, customer: customer.id, plugins, credit: spent.size }, shares)
+  @add(
+    Order { id, customer: customer.id, seller: developer_id, plugins, credit: spent.size },
+    shares,
+  )
 }
 
-fn Model.refund(edit self, at: Int) {
+fn Model.refund(edit self, seller: Person, at: Int) {
   order = copy @orders[at]
-  reply = scenes.refund(developer(), order.id)
+  reply = scenes.refund(seller.client, order.id)
+  if not is_party_to(seller, order) {
+    expect reply.status() == 404
+    return
+  }
+
   expect reply.status() == if order.is_refunded { 409 } else { 200 }
   if order.is_refunded { return }
 
   had = order.plugins.filter(plugin => @has(order.customer, plugin))
   @orders[at].is_refunded = true
   lost = had.filter(plugin => not @has(order.customer, plugin))
-  expect reply.json_at("removed_plugin_ids") == json.encode(lost)
+  if seller.id == developer_id {
+    expect reply.json_at("removed_plugin_ids") == json.encode(lost)
+  } else {
+    expect not reply.contains("removed_plugin_ids")
+  }
+
   expect reply.int_at("refunded_cents") == @return_cents()
+}
+
+fn Model.pay(edit self, seller: Person, at: Int) {
+  payout = copy @payouts[at]
+  id = developer().get("/refunds").int_at("items.{at}.id")
+  reply = seller.client.post("/refunds/{id}/paid", "")
+  if not @orders.any(order => order.id == payout.purchase and is_party_to(seller, order)) {
+    expect reply.status() == 404
+    return
+  }
+
+  expect reply.status() == if payout.is_paid { 409 } else { 200 }
+  @payouts[at].is_paid = true
 }
 
 // Returns the reply, or none if the promise had already ended.
@@ -238,28 +275,33 @@ fn Model.compare_receipt(self, order: Order) {
   }
 }
 
-fn Model.compare_refunds(self) {
-  var returned = Map<(Int, Int), Int>(), refunded = Map<(Int, Int), Int>()
-  for cent in @cents {
-    if cent.is_returned { returned.increment((cent.purchase, cent.plugin)) }
+fn Model.compare_lists(self, reader: Person) {
+  theirs = @orders.filter(order => is_party_to(reader, order)).map(order => order.id)
+  expect column(reader.client.get("/purchases"), "items", "id") == theirs
+
+  listed = json.parse(reader.client.get("/refunds").body)
+  var shown = List<Payout>()
+  for refund in listed.at("items").items() {
+    shown.push(Payout {
+      purchase: refund.at("purchase_id").int(),
+      plugin: refund.at("plugin_id").int(),
+      cents: refund.at("cents").int(),
+      is_paid: refund.at("paid_at").opt_text() is not none,
+    })
   }
 
-  for refund in json.parse(developer().get("/refunds").body).at("items").items() {
-    line = (refund.at("purchase_id").int(), refund.at("plugin_id").int())
-    refunded.get_or_insert(line, 0) += refund.at("cents").int()
-  }
-
-  expect refunded == returned
+  expect shown == @payouts.filter(payout => theirs.has(payout.purchase))
 }
 
-fn Model.compare(self, customers: [Person]) {
+fn Model.compare(self, customers: [Person], sellers: [Person]) {
   for customer in customers {
     expect scenes.library(customer) == @prices.keys().filter(plugin => @has(customer.id, plugin))
+    @compare_lists(customer)
   }
 
+  for seller in sellers { @compare_lists(seller) }
   @compare_bundles()
   @compare_undelivered()
-  @compare_refunds()
   for order in @orders { @compare_receipt(order) }
 }
 
@@ -267,13 +309,15 @@ fn Model.compare(self, customers: [Person]) {
 
 type Choice = Int where 0 <= it < 4
 type Paid = Int where 0 <= it <= 40
+type Seller = direct | shop | rival
 
 // Both customers are used, but Ann more often, so that her purchases build on each other.
 type Step =
-  | buy_one(who: Choice, plugin: Choice, paid: Paid)
-  | buy_two(who: Choice, plugin: Choice, paid: Paid)
+  | buy_one(who: Choice, plugin: Choice, paid: Paid, by: Seller)
+  | buy_two(who: Choice, plugin: Choice, paid: Paid, by: Seller)
   | complete(who: Choice, bundle: Choice)
-  | refund(order: Paid)
+  | refund(order: Paid, by: Seller)
+  | pay(payout: Paid, by: Seller)
   | cancel(plugin: Choice)
   | release(plugin: Choice)
   | price_plugin(plugin: Choice, price: Paid)
@@ -283,6 +327,11 @@ type Step =
 fn play(steps: [Step]) {
   (ann, bo) = (scenes.add_customer("ann"), scenes.add_customer("bo"))
   people = [copy ann, copy ann, copy ann, copy bo]
+  sellers = [
+    Person { id: developer_id, email: "", client: developer() },
+    scenes.add_reseller("shop"),
+    scenes.add_reseller("rival"),
+  ]
 
   var model = Model {}
   (a, b) = (model.add_plugin("A", 10, false), model.add_plugin("B", 7, false))
@@ -297,10 +346,17 @@ fn play(steps: [Step]) {
 
   for step in steps {
     match step {
-      :buy_one(who, at, paid) => model.sell(people[who], [plugins[at]], paid)
-      :buy_two(who, at, paid) => model.sell(people[who], [plugins[at], plugins[(at + 1) % 4]], paid)
+      :buy_one(who, at, paid, by) => model.sell(sellers[Int(by)], people[who], [plugins[at]], paid)
+      :buy_two(who, at, paid, by) => {
+        model.sell(sellers[Int(by)], people[who], [plugins[at], plugins[(at + 1) % 4]], paid)
+      }
       :complete(who, at) => model.complete(people[who], bundles[at])
-      :refund(at) => if not model.orders.is_empty() { model.refund(at % model.orders.size) }
+      :refund(at, by) => if not model.orders.is_empty() {
+        model.refund(sellers[Int(by)], at % model.orders.size)
+      }
+      :pay(at, by) => if not model.payouts.is_empty() {
+        model.pay(sellers[Int(by)], at % model.payouts.size)
+      }
       :cancel(at) => model.cancel(plugins[at])
       :release(at) => model.release(plugins[at])
       :price_plugin(at, price) => {
@@ -314,7 +370,7 @@ fn play(steps: [Step]) {
       :toggle(bundle, at) => model.toggle(bundles[bundle], plugins[at])
     }
 
-    model.compare([ann, bo])
+    model.compare([ann, bo], sellers)
   }
 
   // Canceling every promise refunds just what was shown as undelivered.
@@ -334,21 +390,21 @@ test "the server agrees with a model that follows each cent" (steps: [Step; 24])
 
 test "they agree when a chain of credits is unwound from its middle" {
   with_server(() => play([
-    :buy_one(0, 0, 12),
+    :buy_one(0, 0, 12, :direct),
     :complete(0, 1),
     :complete(0, 0),
-    :refund(0),
+    :refund(0, :direct),
     :complete(0, 3),
-    :refund(2),
+    :refund(2, :direct),
     :cancel(2),
-    :refund(1),
-    :refund(3),
+    :refund(1, :direct),
+    :refund(3, :direct),
   ]))
 }
 
 test "they agree when the catalog changes between a sale and a cancellation" {
   with_server(() => play([
-    :buy_two(0, 1, 19),
+    :buy_two(0, 1, 19, :direct),
     :price_plugin(2, 40),
     :price_bundle(3, 37),
     :complete(0, 3),
@@ -360,5 +416,20 @@ test "they agree when the catalog changes between a sale and a cancellation" {
     :toggle(1, 2),
     :complete(0, 1),
     :complete(3, 3),
+  ]))
+}
+
+test "they agree when a reseller's sale is credited, and then refunded and paid in two parts" {
+  with_server(() => play([
+    :buy_one(0, 0, 12, :shop),
+    :complete(0, 1),
+    :refund(0, :rival),
+    :refund(1, :shop),
+    :refund(0, :shop),
+    :pay(0, :rival),
+    :pay(0, :shop),
+    :pay(0, :direct),
+    :refund(1, :direct),
+    :pay(1, :direct),
   ]))
 }
