@@ -154,5 +154,47 @@ pub Migrations is db.Schema {
         end
         """,
     ),
+
+    // A credit is from the same customer's earlier line, which still stands, for a title that the
+    // completion covers. It's one rule, since each that reads these tables slows every sale a
+    // little.
+    db_rules.on_insert(
+      "credit_is_from_a_line_that_counts",
+      "credit",
+      """
+        exists (
+          select 1 from line
+          join plugin on plugin.id = line.plugin_id
+          join purchase earlier on earlier.id = line.purchase_id
+          join purchase later on later.id = new.purchase_id
+          join line covering on covering.purchase_id = new.purchase_id
+          where line.id = new.line_id
+            and earlier.customer_id = later.customer_id and earlier.id < later.id
+            and earlier.refunded_at is null and plugin.status <> 'canceled'
+            and covering.plugin_id = line.plugin_id)
+        """,
+    ),
+
+    // That's only checked as a credit is added, so what it read mustn't be rewritten.
+    db_rules.on_update("credit_is_final", "credit", "false"),
+    db_rules.on_delete("credit_is_kept", "credit", "false"),
+    db_rules.on_delete("line_is_kept", "line", "false"),
+    db_rules.on_update(
+      "purchase_is_final",
+      "purchase",
+      """
+        (new.customer_id, new.seller_id, new.reference, new.bundle_id, new.paid_cents, new.credit_cents)
+          is not distinct from
+          (old.customer_id, old.seller_id, old.reference, old.bundle_id, old.paid_cents, old.credit_cents)
+        """,
+    ),
+
+    // A refund that was listed as unpaid again would be paid twice.
+    db_rules.on_update(
+      "refund_is_paid_once",
+      "refund",
+      "old.paid_at is null and new.line_id = old.line_id and new.cents = old.cents",
+    ),
+    db_rules.on_delete("refund_is_kept", "refund", "false"),
   ]
 }
