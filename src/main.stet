@@ -20,7 +20,22 @@ import ./promises
 import ./purchases
 import ./refunds
 
+// The routes that a customer or a reseller may call. access.stet says which rows each can reach.
+spec fn is_for_accounts(route: Str) -> Bool {
+  route is "GET /me" | "GET /plugins" | "GET /plugins/:id" | "GET /bundles" | "GET /bundles/:id"
+    | "POST /purchases" | "GET /purchases" | "GET /purchases/:id" | "POST /purchases/:id/refund"
+    | "GET /refunds" | "POST /refunds/:id/paid" | "GET /customers/:id/plugins"
+    | "GET /customers/:id/quotes/:bundle_id"
+}
+
 fn add_routes(edit router: http.Router<Text>) {
+  // Any route that isn't listed, including a new one, is only for the developer.
+  claim before http.Router.adds(_, route, _) {
+    route.entry is :staff
+      or (route.entry is :credential and is_for_accounts(route.text))
+      or route.text == "GET /healthz"
+  }
+
   accounts.add_routes(edit router)
   plugins.add_routes(edit router)
   bundles.add_routes(edit router)

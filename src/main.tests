@@ -22,15 +22,20 @@ fn with_catalog(scene: fn()) {
 
 // A customer, and a reseller who sells only to them.
 fn set_up_customer(name: Str) -> Customer {
+  // The test has the developer replace the first account's token, which signs that account out.
+  _ = add_customer("{name}.spare")
+
   (customer, shop) = (add_customer(name), add_reseller("{name}.shop"))
   echo = customer.client.get("/plugins").int_at("items.0.id")
   _ = ask_price(customer, customer.client.get("/bundles").int_at("items.0.id"))
   _ = customer.client.get("/customers/{customer.id}/plugins")
 
-  for i in 0..4 {
+  for i in 0..5 {
     id = sell(shop.client, customer.email, "{name} {i}", [echo], 8_000).int_at("id")
-    if i < 2 { _ = refund(shop.client, id) }
+    if i < 3 { _ = refund(shop.client, id) }
   }
+
+  _ = shop.client.post("/refunds/{shop.client.get("/refunds").int_at("items.0.id")}/paid", "")
 
   for list in ["/purchases", "/refunds"] {
     _ = shop.client.get("{list}?after={shop.client.get("{list}?limit=1").text_at("next")}")
@@ -38,15 +43,24 @@ fn set_up_customer(name: Str) -> Customer {
 
   Customer {
     people: [shop.client, customer.client],
+    staff: [developer()],
+    staff_only: [
+      "/accounts/*",
+      "/undelivered",
+      "POST PATCH /plugins/*",
+      "POST PATCH /bundles/*",
+      "/customers/:id/completions",
+    ],
     refused: [
       (customer.client, "POST PATCH /*"),
       (shop.client, "POST PATCH /* except /purchases/* /refunds/*"),
+      (shop.client, "/* except /me /plugins/* /bundles/* /purchases/* /refunds/* /healthz"),
     ],
   }
 }
 
 // This finds each route by itself, and fails if one customer or reseller can see or change
-// another's data. The catalog is the same for everyone.
+// another's data, or use a route of the developer's. The catalog is the same for everyone.
 test "each route keeps customers and resellers apart" {
   set_time_limit(5m)
   access_test.run(with_catalog, set_up_customer, [
@@ -54,13 +68,6 @@ test "each route keeps customers and resellers apart" {
     :shared("GET /bundles/*"),
     :shared_input("GET /customers/:id/quotes/:bundle_id", "bundle_id"),
     :shared_input("POST /purchases", "plugin_ids.0"),
-
-    // The next test has these.
-    :untested("/accounts/*"),
-    :untested("/undelivered"),
-    :untested("POST PATCH /plugins/*"),
-    :untested("POST PATCH /bundles/*"),
-    :untested("/customers/:id/completions"),
   ])
 }
 
