@@ -5,6 +5,7 @@
 2. **What does a refund return if the purchase was already used as credit?** Only the part that wasn't. The rest is paying for the bundle, and is returned if the bundle is refunded too. Otherwise a customer could keep the bundle and get its price back.
 3. **What if a title is canceled after its share was used as credit?** The share is refunded in full, once, on the purchase that paid it. The bundle isn't charged again.
 4. **Who takes and returns the money?** The spec names no payment provider, so the developer's store and the resellers do. They report each sale here, and are told what to refund. A reseller's word on what was paid is trusted, and all of it counts as credit.
+5. **May others know how many sales there are in all?** Purchases, lines and refunds are numbered across all sellers, so the gaps in a reseller's or a customer's own ids count the rest, and a customer's id counts the accounts before it. They don't say whose those are, for what or for how much. Hiding them would take random ids, and another order for lists.
 
 ## Rules that must always hold
 1. No cent of an earlier purchase is credited twice.
@@ -33,6 +34,7 @@
 - Refunding a completion frees its credit to be used again. If the earlier purchase has been refunded already, that money is refunded instead.
 - A refund belongs to the purchase that took the money, and that purchase's seller pays it.
 - A reseller sees how much of their own sale has been credited, but isn't told which plugins a refund removes, since that would show what was bought elsewhere.
+- A reseller isn't shown a `customer_id`, and gets 403 for filtering by one, since it would show whether an address was already a customer. They know a sale by their own `reference`.
 - Only a promised title can be released or canceled, and neither can be undone.
 - A canceled title leaves every bundle, whose price falls by that title's part of it.
 - Other writes may wait up to 15 seconds for a large cancellation. One that needs longer, at several hundred thousand sales, may get 503 until sales are quiet.

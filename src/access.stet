@@ -17,7 +17,7 @@ pub type Role = customer | reseller | developer
 pub Role is Json
 pub Role is Row
 
-const reseller_rank = 1
+pub const reseller_rank = 1
 expect reseller_rank == Int(Role.reseller)
 
 pub type User = SignedIn<Text>
@@ -52,6 +52,13 @@ pub fn account_id(user: User) -> Int {
 fn role_of(user: User) -> Role { Role.all[user.role] }
 
 pub fn is_developer(user: User) -> Bool { role_of(user) is :developer }
+
+// A customer's id shows when their account was added, and so whether they'd bought elsewhere.
+pub fn may_see_customer_ids(user: User) -> Bool {
+  claim result == (user.role != reseller_rank)
+
+  role_of(user) is not :reseller
+}
 
 // ## Accounts
 

@@ -55,5 +55,5 @@ fn complete(developer: Developer, edit tx: Tx, id: Int, new: NewCompletion) -> C
   })
 
   ledger.add_credits(edit tx, purchase.id.value, offer.credits)
-  Created(purchases.receipt_for(edit tx, purchase))
+  Created(purchases.receipt_for(edit tx, http.caller_of_staff(developer), purchase))
 }

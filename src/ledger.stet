@@ -119,8 +119,6 @@ pub data Refund is Row {
   paid_at: Moment?,
 }
 
-pub Refund is Json { writes_null = true }
-
 pub fn refunds_of(purchases: sql.Rows<Purchases>) -> sql.Rows<Refund> {
   """
     select refund.id, line.purchase_id, purchase.customer_id, purchase.seller_id, line.plugin_id,

@@ -38,7 +38,39 @@ pub data Purchase is Row {
   refunded_at: Moment?,
 }
 
-pub Purchase is Json { writes_null = true }
+// A purchase as one caller is shown it. Purchase itself isn't Json, so no route can send it whole.
+pub data PurchaseView {
+  id: Id<Purchases>,
+  customer_id: Int??,  // Left out for a reseller.
+  seller_id: Int,
+  reference: Text,
+  bundle_id: Int?,
+  paid_cents: Cents,
+  credit_cents: Cents,
+  sold_at: Moment,
+  refunded_at: Moment?,
+}
+
+pub PurchaseView is Json { writes_null = true }
+
+fn Purchase.view_for(self, user: User) -> PurchaseView {
+  PurchaseView {
+    id: @id,
+    customer_id: if access.may_see_customer_ids(user) { some(@customer_id) } else { none },
+    seller_id: @seller_id,
+    reference: @reference,
+    bundle_id: @bundle_id,
+    paid_cents: @paid_cents,
+    credit_cents: @credit_cents,
+    sold_at: @sold_at,
+    refunded_at: @refunded_at,
+  }
+}
+
+pub proof fn view_hides_the_customer(reseller: User, purchase: Purchase, customer_id: Int) {
+  require reseller.role == access.reseller_rank
+  claim purchase.view_for(reseller) == Purchase { ..purchase, customer_id }.view_for(reseller)
+}
 
 pub data LineView is Json {
   id: Int,
@@ -63,14 +95,14 @@ fn view_of(line: Line) -> LineView {
 }
 
 pub data Receipt is Json {
-  purchase: format.Flat<Purchase>,
+  purchase: format.Flat<PurchaseView>,
   lines: List<LineView>,
   credits: List<ledger.UsedCredit>,
 }
 
-pub fn receipt_for(edit tx: Tx, purchase: Purchase) -> Receipt {
+pub fn receipt_for(edit tx: Tx, user: User, purchase: Purchase) -> Receipt {
   Receipt {
-    purchase: format.Flat(purchase),
+    purchase: format.Flat(purchase.view_for(user)),
     lines: ledger.lines_of_purchase(edit tx, purchase.id.value).map(line => view_of(line)),
     credits: ledger.credits_toward(edit tx, purchase.id.value),
   }
@@ -144,18 +176,24 @@ fn report_sale(seller: Seller, edit tx: Tx, new: NewSale) -> Created<Receipt> {
   })
 
   _ = ledger.settle(edit tx, ledger.lines_of_purchase(edit tx, purchase.id.value))
-  Created(receipt_for(edit tx, purchase))
+  Created(receipt_for(edit tx, seller.caller, purchase))
 }
 
 data Filter is http.Query { customer_id: Int? = none, reference: Reference? = none }
 
-fn list_purchases(user: User, filter: Filter, paging: owned.Wanted<100>) -> Page<Purchase> {
+fn list_purchases(user: User, filter: Filter, paging: owned.Wanted<100>) -> Page<PurchaseView> {
   var rows = access.visible_purchases(user)
-  if filter.customer_id is some(id) { rows = rows.where("customer_id = {id}") }
+  if filter.customer_id is some(id) {
+    // Trying each id in turn would find it.
+    if not access.may_see_customer_ids(user) { fail error.forbidden() }
+    rows = rows.where("customer_id = {id}")
+  }
+
   if filter.reference is some(reference) { rows = rows.where("reference = {reference}") }
-  db.page<Purchase>(rows, "id", paging.page())
+  page = db.page<Purchase>(rows, "id", paging.page())
+  Page { items: page.items.map(purchase => purchase.view_for(user)), next: page.next }
 }
 
 fn show_purchase(user: User, edit tx: Tx, id: Int) -> Receipt {
-  receipt_for(edit tx, error.found(tx.find<Purchase>(access.visible_purchases(user), id)))
+  receipt_for(edit tx, user, error.found(tx.find<Purchase>(access.visible_purchases(user), id)))
 }

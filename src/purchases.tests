@@ -39,6 +39,23 @@ test "a customer sees their purchases from every seller, and a reseller only the
   })
 }
 
+test "a customer and the developer are shown the customer's id, and a reseller isn't" {
+  with_server(() => {
+    (ann, shop) = (add_customer("ann"), add_reseller("shop"))
+    receipt = sell(shop.client, ann.email, "1", [add_plugin("Echo", 10_000)], 8_000)
+    _ = scenes.refund(shop.client, receipt.int_at("id"))
+    expect not receipt.contains("customer_id")
+    expect shop.client.get("/purchases?customer_id={ann.id}").status() == 403
+
+    for list in ["/purchases", "/refunds"] {
+      expect column(developer().get(list), "items", "customer_id") == [ann.id]
+      expect column(ann.client.get(list), "items", "customer_id") == [ann.id]
+      expect column(shop.client.get(list), "items", "seller_id") == [shop.id]
+      expect not shop.client.get(list).contains("customer_id")
+    }
+  })
+}
+
 test "a sale that's reported twice at once, for a new customer, is recorded once" {
   with_server(() => {
     echo = add_plugin("Echo", 10_000)
