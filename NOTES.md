@@ -40,5 +40,5 @@
 - Other writes may wait up to 15 seconds for a large cancellation. One that needs longer, at several hundred thousand sales, may get 503 until sales are quiet.
 
 **Limits**
-- An amount is at most 100,000,000 cents. A bundle or a sale has up to 500 plugins, and a customer up to 10,000 purchase lines.
+- An amount is at most 100,000,000 cents. A bundle or a sale has up to 500 plugins, and a customer up to 10,000 purchase lines from each seller. A checkout that draws on ten sellers' worth at once can run out of time, and get 503.
 - A name or a reference has up to 200 characters, and no two plugins, or two bundles, share a name.

@@ -41,8 +41,12 @@ pub fn lines_of_plugin(edit tx: Tx, _: Developer, plugin_id: Int) -> List<Line> 
   tx.all<Line>("select * from {all_lines()} where plugin_id = {plugin_id} order by id")
 }
 
-pub fn count_lines(edit tx: Tx, customer_id: Int) -> Int {
-  row.required(tx.one<Int>("select count(*) from {all_lines()} where customer_id = {customer_id}"))
+pub fn count_lines(edit tx: Tx, customer_id: Int, seller_id: Int) -> Int {
+  row.required(tx.one<Int>("""
+    select count(*) from {access.all_lines()}
+    join {access.all_purchases()} on purchase.id = line.purchase_id
+    where purchase.customer_id = {customer_id} and purchase.seller_id = {seller_id}
+    """))
 }
 
 data NewLine is Row { purchase_id: Int, plugin_id: Int, share_cents: Cents }

@@ -129,7 +129,8 @@ pub fn refuse_repeat(edit tx: Tx, developer: Developer, reference: Reference) {
   if earlier is not none { fail reference_taken() }
 }
 
-// A quote or a refund reads all of a customer's lines.
+// A quote or a refund reads all of a customer's lines. Each seller has its own count, or a reseller
+// could fill what's left to learn how much was bought elsewhere, and to stop anyone else's sales.
 const max_lines_per_customer = 10_000
 
 // Adds a purchase, with a line for each share.
@@ -146,8 +147,9 @@ pub fn record(
     on conflict (reference, seller_id) do nothing returning *
     """)
   purchase = added else fail reference_taken()
-  if ledger.count_lines(edit tx, new.customer_id) + shares.size > max_lines_per_customer {
-    fail error.conflict("that customer has too many purchase lines", code: "too_many_lines")
+  if ledger.count_lines(edit tx, new.customer_id, new.seller_id) + shares.size
+      > max_lines_per_customer {
+    fail error.conflict("that customer has too many lines from this seller", code: "too_many_lines")
   }
 
   ledger.add_lines(edit tx, purchase.id.value, shares)

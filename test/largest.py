@@ -1,6 +1,6 @@
 #!/usr/bin/env python3
 """Takes the largest bundle, prices and customer that the limits allow through each route."""
-from server import add_plugin, call, ok, running, sale, timed
+from server import add_plugin, add_reseller, call, ok, running, sale, timed
 
 MOST_CENTS = 100_000_000
 
@@ -31,3 +31,10 @@ with running():
     refunded += timed("POST", f"/purchases/{completion['id']}/refund")["refunded_cents"]
     assert refunded == MOST_CENTS
     assert timed("GET", "/undelivered")["total_cents"] == 0
+
+    # A reseller has room for just as many as if she had no other lines.
+    shop = add_reseller("shop@example.com")
+    for n in range(20):
+        assert call("POST", "/purchases", sale("ann@example.com", f"{n}", ids, 0), token=shop)[0] == 201
+    assert call("POST", "/purchases", sale("ann@example.com", "over", ids[:1], 0), token=shop)[1]["code"] == "too_many_lines"
+    assert len(timed("GET", f"{customer}/plugins")["plugins"]) == 499

@@ -11,13 +11,13 @@ TOKEN = "a-developer-token-for-scripts"
 PORT = int(os.environ["PORT"])
 
 
-def call(method, path, body=None, port=PORT):
-    """Sends a request as the developer, and returns its status and its JSON."""
+def call(method, path, body=None, port=PORT, token=TOKEN):
+    """Sends a request, by default as the developer, and returns its status and its JSON."""
     request = urllib.request.Request(
         f"http://127.0.0.1:{port}{path}",
         method=method,
         data=None if body is None else json.dumps(body).encode(),
-        headers={"authorization": f"Bearer {TOKEN}", "content-type": "application/json"},
+        headers={"authorization": f"Bearer {token}", "content-type": "application/json"},
     )
     try:
         with urllib.request.urlopen(request, timeout=600) as reply:
@@ -41,6 +41,12 @@ def timed(method, path, body=None):
 
 def add_plugin(name, price_cents, status="released"):
     return ok("POST", "/plugins", dict(name=name, price_cents=price_cents, status=status))["id"]
+
+
+def add_reseller(email):
+    """Returns their token."""
+    account = ok("POST", "/accounts", dict(email=email, role="reseller"))
+    return ok("POST", f"/accounts/{account['id']}/token")["token"]
 
 
 def sale(email, reference, plugin_ids, paid_cents):
