@@ -63,6 +63,7 @@ pub fn add_lines(edit tx: Tx, purchase_id: Int, shares: [titles.Share]) {
 // A title that's still to come, with the lines that wait for it and the money that's held for it.
 pub data Promise is Json, Row { plugin_id: Int, name: Text, lines: Int, paid_cents: Int }
 
+// `lines.canceling_refunds_what_is_undelivered` says why this is the sum to show.
 pub fn promises(_: Developer) -> sql.Rows<Promise> {
   """
     select plugin.id as plugin_id, plugin.name,

@@ -131,3 +131,12 @@ pub fn total_of(repayments: [Repayment]) -> Int {
 
   repayments.sum(each => Int(each.cents))
 }
+
+// The undelivered report adds up each promised line's share, less its refunds. That's just what
+// canceling them would refund, even if some were credited, or their purchases were refunded.
+pub proof fn canceling_refunds_what_is_undelivered(promised: [Line], canceled: [Line]) {
+  require canceled.size == promised.size
+  require every i in 0..promised.size { canceled[i] == Line { ..promised[i], status: :canceled } }
+  claim total_of(repayments(canceled))
+    == promised.sum(line => line.share_cents - line.refunded_cents)
+}

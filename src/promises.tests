@@ -24,6 +24,19 @@ test "the developer sees what's been paid for each promised title, less refunds"
   })
 }
 
+test "what a refund held back for a bundle is still shown as undelivered, and canceling returns it" {
+  with_server(() => {
+    ann = add_customer("ann")
+    (echo, tape) = (add_plugin("Echo", 10_000), add_plugin("Tape", 10_000, :promised))
+    first = sell(developer(), ann.email, "1", [tape], 10_000).int_at("id")
+    expect scenes.check_out(ann, add_bundle("Sale", 6_000, [echo, tape]), "2", 0).status() == 201
+    expect refund(developer(), first).int_at("refunded_cents") == 4_000
+
+    expect undelivered() == 6_000
+    expect cancel_title(tape).int_at("refunded_cents") == 6_000
+  })
+}
+
 test "a release fulfills the promised lines that still stand" {
   with_server(() => {
     (ann, tape) = (add_customer("ann"), add_plugin("Tape", 5_000, :promised))
