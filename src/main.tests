@@ -1,6 +1,7 @@
 // Tests of the whole server: who can reach what, and what a failure leaves behind.
 import keys
 import server/access_test { Customer }
+import server/request_search
 import server/scenarios
 import ./scenes {
   add_bundle, add_customer, add_plugin, add_reseller, ask_price, cancel_title, check_out, column,
@@ -69,6 +70,25 @@ test "each route keeps customers and resellers apart" {
     :shared_input("GET /customers/:id/quotes/:bundle_id", "bundle_id"),
     :shared_input("POST /purchases", "plugin_ids.0"),
   ])
+}
+
+// The developer acts too, on a reseller's sale that has been credited toward a promised title.
+fn set_up_completion(name: Str) -> Customer {
+  (customer, shop) = (add_customer(name), add_reseller("{name}.shop"))
+  (echo, tape) = (add_plugin("{name} Echo", 10), add_plugin("{name} Tape", 5, :promised))
+  both = add_bundle("{name} Both", 12, [echo, tape])
+  _ = refund(shop.client, sell(shop.client, customer.email, "{name} 1", [tape], 4).int_at("id"))
+  _ = sell(shop.client, customer.email, "{name} 2", [echo], 8)
+  _ = check_out(customer, both, "{name} 3", ask_price(customer, both).int_at("price_cents"))
+  Customer { people: [developer(), shop.client, customer.client] }
+}
+
+// A search takes about half a minute. request_search.Seed has all 128 of them.
+type Seed = u8 where it < 4
+
+test "no request breaks one of the database's rules, panics or gets a 500" (seed: Seed) {
+  set_time_limit(5m)
+  request_search.run(with_server, seed, set_up_completion)
 }
 
 test "only the developer can use the developer's routes" {
