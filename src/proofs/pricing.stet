@@ -8,14 +8,7 @@ proof fn unpaid_covers_the_price(parts: [Share], credits: [Credit]) {
       >= parts.sum(part => part.cents) - credits.sum(credit => credit.cents)
   }
 
-  if are_distinct(parts) {
-    credit_is_counted_once(parts, credits)
-    sum_le(
-      parts,
-      part => part.cents - credit_from(part.plugin_id, credits),
-      part => unpaid(part, credits),
-    )
-  }
+  if are_distinct(parts) { credit_is_counted_once(parts, credits) }
 }
 
 proof fn credit_is_counted_once(parts: [Share], credits: [Credit]) {
@@ -31,13 +24,5 @@ proof fn credit_is_counted_once(parts: [Share], credits: [Credit]) {
     prove every part in rest {
       credit_from(part.plugin_id, others) == credit_from(part.plugin_id, credits)
     }
-
-    sum_same(
-      rest,
-      part => credit_from(part.plugin_id, others),
-      part => credit_from(part.plugin_id, credits),
-    )
-    prove credits.sum(credit => credit.cents)
-      == others.sum(credit => credit.cents) + credit_from(last.plugin_id, credits)
   }
 }
