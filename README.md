@@ -41,7 +41,7 @@ Every route but `GET /healthz` takes a bearer token. Amounts are whole cents, in
 | `POST /bundles`, `PATCH /bundles/:id` | Developer | Adds or changes a bundle: `name`, `price_cents`, `plugin_ids` |
 | `GET /bundles`, `GET /bundles/:id` | Any | The bundles |
 | `POST /purchases` | Seller | Reports a sale that uses no credit, of one plugin or of a bundle's: `customer_email`, `reference`, `plugin_ids`, `paid_cents` |
-| `GET /purchases?customer_id=&reference=` | Any | The caller's own purchases or sales. The developer sees all |
+| `GET /purchases?customer_id=&reference=` | Any | The caller's own purchases or sales. The developer sees all. A reseller can't filter by `customer_id`, and is never shown one |
 | `GET /purchases/:id` | The same | One purchase, with each line's state, share and value left |
 | `GET /customers/:id/plugins` | That customer, developer | The plugins that they have, or are promised |
 | `GET /customers/:id/quotes/:bundle_id` | That customer, developer | The price to complete a bundle, and the lines that count toward it |
@@ -56,13 +56,32 @@ Every route but `GET /healthz` takes a bearer token. Amounts are whole cents, in
 A list has up to 100 `items`, and a `next` to pass as `after`. A write may be sent again under the same `Idempotency-Key` header. A refusal has an `error`, and often a `code`, such as `price_changed`, `nothing_missing`, `reference_taken`, `already_refunded` or `not_promised`.
 
 ## How sure it is
-**Proved** for every input, of the functions that work out the amounts from a customer's purchase lines:
-- A completion price is the bundle's price less the value left on the lines that count, and never below zero. The price and the credit add up to the bundle's price.
-- A quote draws on each line once, and only for cents that aren't already credited.
-- The shares of a sale or a completion add up to exactly what was paid.
-- A customer has a plugin just when an unrefunded purchase covers it and it isn't canceled. Refunding a purchase removes just the plugins that no other purchase covers.
-- What's refunded for a canceled title comes to exactly its share. A refunded purchase returns each other share, less what's paying for a bundle. No line returns more than its share.
+The numbers are those of the rules in NOTES.md.
 
-**Checked by the database** at every commit: no line is credited beyond its share, each line's refunds are exactly what's due, shares and credits add up to their purchase, and a share is never edited.
+### Proved
+These hold for every input, of the functions that work out amounts from plain lists of titles and lines. Loading the right rows for them, and saving and sending their answers, is only tested, apart from what the database checks below.
+- A quote draws once on each standing line for one of the bundle's titles, in the order given, and only for cents that aren't already credited (1). Each credit names its line, purchase and plugin, and the value that the line had left.
+- A completion price is the bundle's price less the value left on those lines, and never below zero. The price and the credit add up to the bundle's price (2). A quote lists just the titles that the customer lacks, with the sum of their list prices, and there's none only if they lack nothing.
+- A customer has a plugin just when an unrefunded purchase covers it and it isn't canceled. Refunding a purchase removes just the plugins that no other purchase covers (3).
+- The shares of a sale or a completion add up to exactly what was paid (5). Each of a sale's is less than a cent from its proportion by list price, or from an even part if all are free. A completion's are as close to their proportion by what's left to pay for each title, and none is more than that, given that a bundle lists no title twice. Which shares get the odd cents is only tested.
+- A canceled title takes its part off a bundle's price, to within a cent, and the price never rises.
+- What's refunded for a canceled title comes to exactly its share (4). A refunded purchase returns each other share, less what's paying for a bundle. No line returns more than its share (5). Each repayment names its line, purchase and plugin.
+- Canceling refunds the sum of the lines' shares, less their earlier refunds (6). That the undelivered report's SQL shows this sum is only tested.
 
-**Only tested:** the SQL that loads the lines and saves the results, and the routes that call those functions; that shares follow list prices and credit comes from the oldest line; releases and the undelivered report; a bundle's price after a cancellation; who can see what; and races, crashes and retries. Generated histories are compared with a model that follows each cent. The scripts in test/ run the built server at its limits and as two copies, and slow/popular_title.py cancels a title with 100,000 sales, which takes about 8 seconds.
+Of who sees what (7), two things are proved:
+- Every route, including any that's added later, takes only the developer, unless it's `GET /healthz` or one of the 13 that src/main.stet lists, which take a signed-in caller. That a token gets the right role, and what those 13 show to whom, is only tested.
+- The record that shows a reseller a purchase or a refund is the same whatever the customer's id is. That each route makes it for the real caller is only tested.
+
+### Checked at run time
+The database refuses any commit that would break one of these:
+- No line is credited beyond its share, each line's refunds are exactly what's due, and shares and credits add up to their purchase.
+- A new credit comes from the same customer's earlier line, which is neither refunded nor canceled, for a title that the completion covers. Credits from before this rule was added weren't rechecked.
+- No line, credit or refund is deleted, and no line or credit is edited. A purchase keeps its parties, reference, bundle and amounts, and is refunded once. A refund keeps its amount, and is marked as paid once.
+
+The proofs take it that a line's credits and refunds fit in its share, and that's checked as each line is loaded.
+
+### Only tested
+- **Amounts, from request to reply.** Generated histories of sales by three sellers, completions, refunds, payouts, releases, cancellations and changes to prices and bundles are compared with a model that follows each cent, and takes only ids from the server. After each step it checks every receipt, each caller's lists, the bundles and the undelivered report. Another test searches for a request that gets a 500.
+- **Who can reach what.** A test finds every route by itself, and tries it as another customer, another reseller and with a forged token.
+- **What a reseller or another customer can work out.** Two scenes compare their replies from every route, byte for byte, as the purchases made elsewhere differ. They leave out what NOTES.md allows: how much of a reseller's own sale was credited, and the gaps in ids. Nothing checks how long a reply takes.
+- **Races, crashes and retries.** The scripts in test/ also run the built server at its limits and as two copies, and slow/popular_title.py cancels a title with 100,000 sales, which takes about 8 seconds.
