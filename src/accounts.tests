@@ -47,3 +47,18 @@ test "the developer finds an account by its address" {
     expect ann.client.get("/accounts").status() == 403
   })
 }
+
+test "a purchase is credited whichever way its store spelled the address" {
+  with_server(() => {
+    (echo, tape) = (scenes.add_plugin("Echo", 10_000), scenes.add_plugin("Tape", 10_000))
+    both = scenes.add_bundle("Both", 15_000, [echo, tape])
+    for (known, reported) in [
+      ("νίκος.π@example.com", "ΝΊΚΟΣ.Π@EXAMPLE.COM"),
+      ("jos\u{e9}@example.com", "jose\u{301}@example.com"),
+    ] {
+      id = scenes.add_account(known, "customer").int_at("id")
+      expect scenes.sell(developer(), reported, known, [echo], 10_000).status() == 201
+      expect developer().get("/customers/{id}/quotes/{both}").int_at("price_cents") == 5_000
+    }
+  })
+}
