@@ -62,3 +62,25 @@ test "a purchase is credited whichever way its store spelled the address" {
     }
   })
 }
+
+// This tries each letter of most alphabets. A few, such as ß and ı, become other letters when
+// they're capitalized, so those aren't tried in capitals.
+test "every spelling of an address is stored alike" {
+  for code in 0xc0..0x2000 {
+    letter = "{Char.of(u32(code)) else continue}"
+    capital = unicode.upper(letter)
+    has_capital = unicode.lower(capital) == letter or unicode.lower("a{capital}") == "a{letter}"
+
+    for name in ["ab{letter}.c", "a{letter}b.c", "ab.c{letter}"] {
+      typed = Email.of("{name}@example.com") else continue
+      var spellings: List<Text> = [unicode.nfd(typed), unicode.nfc(typed), unicode.lower(typed)]
+      if has_capital { spellings.push(unicode.upper(typed)) }
+      for spelling in spellings {
+        expect stored_form(Email.of(spelling) else continue) == stored_form(typed)
+      }
+
+      // No two people's addresses are merged.
+      expect unicode.name_key(stored_form(typed)) == unicode.name_key(typed)
+    }
+  }
+}
