@@ -22,7 +22,7 @@
 - A reported sale is recorded at whatever was paid, even if the customer already has the plugin. If one of its titles has been canceled, that share is refunded at once.
 - A promised title can be sold singly, as a pre-order.
 - A seller can use each `reference` once, even after a refund.
-- A customer is known by their email address, in lower case, and their first sale adds their account.
+- A customer is known by their email address, and their first sale adds their account. It's kept in lower case, with accents joined to their letters and ς as σ, so those spellings find one account. Where an older database has two accounts for one address, both keep their purchases and tokens, and new sales go to just one.
 
 **Completions**
 - Every unrefunded line for one of the bundle's titles counts, whoever sold it, even if the title is still promised or was bought twice. The oldest is used first, and what isn't needed stays on the line.

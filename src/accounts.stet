@@ -24,8 +24,10 @@ pub fn add_routes(edit router: http.Router<Text>) {
 
 pub type Email = Text where account.is_email(it), "must be an email address"
 
-// Addresses are kept in lower case, so that sales through different stores find one customer.
-fn stored_form(email: Email) -> Text { unicode.lower(email) }
+// An address is kept in one spelling, so that sales through different stores find one customer.
+// Sigma has two small forms, and an accent may be a character of its own. If this changes, stored
+// addresses need a migration like respell_addresses.
+fn stored_form(email: Email) -> Text { unicode.nfc(unicode.lower(email).replace("ς", "σ")) }
 
 data NewAccount is Json { email: Email, role: Role }
 data Account is Json, Row { id: Id<Accounts>, email: Text?, role: Role }

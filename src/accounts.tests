@@ -1,5 +1,9 @@
 import keys
+import server/db { Schema }
 import server/scenarios { anonymous }
+import server/test_db
+import ./database
+import ./main
 import ./scenes { add_customer, add_reseller, developer, is_conflict, test_keys, with_server }
 
 with scenarios
@@ -83,4 +87,27 @@ test "every spelling of an address is stored alike" {
       expect unicode.name_key(stored_form(typed)) == unicode.name_key(typed)
     }
   }
+}
+
+test "accounts that were stored in another spelling are still found" {
+  older = database.Migrations.steps[..26]  // Those before respell_addresses.
+
+  // Accounts 3 and 4 have one address, and so do 5 and 6.
+  accounts: Sql = """
+    insert into account (role, email) values
+      ('customer', 'νικος@example.com'),
+      ('customer', 'jose\u{301}@example.com'), ('customer', 'jos\u{e9}@example.com'),
+      ('customer', 'ςς@example.com'), ('customer', 'σς@example.com'),
+      ('reseller', 'νικος@example.com')
+    """
+  test_db.run(main.main, older, inserts: [accounts], () => {
+    echo = scenes.add_plugin("Echo", 10_000)
+    for (name, id) in [("νικος", 2), ("jose\u{301}", 4), ("σς", 5)] {
+      sold = scenes.sell(developer(), "{name}@example.com", name, [echo], 10_000)
+      expect sold.int_at("customer_id") == id
+    }
+
+    expect is_conflict(scenes.add_account("νικος@example.com", "reseller"), "email_taken")
+    expect developer().get("/accounts").int_at("items.size") == 6
+  })
 }

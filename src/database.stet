@@ -196,5 +196,19 @@ pub Migrations is db.Schema {
       "old.paid_at is null and new.line_id = old.line_id and new.cents = old.cents",
     ),
     db_rules.on_delete("refund_is_kept", "refund", "false"),
+
+    // Of several accounts for one address, the one that's already spelled so gets it, or else the
+    // oldest. The others stay as they are, since a purchase can't change hands.
+    db.step(
+      "respell_addresses",
+      """
+        update account set email = chosen.spelling
+        from (
+          select distinct on (role, spelling) id, spelling
+          from account, normalize(replace(email, 'ς', 'σ'), nfc) spelling
+          order by role, spelling, email = spelling desc, id) chosen
+        where account.id = chosen.id and account.email <> chosen.spelling
+        """,
+    ),
   ]
 }
