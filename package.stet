@@ -9,3 +9,6 @@ limits src/main.stet
   only src/access may use server/tables
   only src/ledger may use src/access.all_purchases, src/access.all_lines, src/access.all_refunds, src/access.all_credits
   nobody may use db.unchecked
+
+  // A customer's history is read in one place, which only they and the developer get past.
+  only src/customers may use src/ledger.lines_of_customer

@@ -21,7 +21,7 @@ pub fn add_routes(edit router: http.Router<Text>) {
 
 // A quote reserves nothing.
 fn show_quote(user: User, edit tx: Tx, id: Int, bundle_id: Int) -> Quote {
-  quote_for(edit tx, customers.history(edit tx, access.visible_accounts(user), id), bundle_id)
+  quote_for(edit tx, customers.history(edit tx, user, id), bundle_id)
 }
 
 fn quote_for(edit tx: Tx, history: [Line], bundle_id: Int) -> Quote {
@@ -35,7 +35,8 @@ data NewCompletion is Json { bundle_id: Int, reference: Reference, paid_cents: C
 // The developer's store sends this at checkout. The price is worked out again, in the transaction
 // that spends the credit, so two checkouts can't both use one quote's credit.
 fn complete(developer: Developer, edit tx: Tx, id: Int, new: NewCompletion) -> Created<Receipt> {
-  history = customers.history(edit tx, access.accounts(developer).read_only(), id)
+  user = http.caller_of_staff(developer)
+  history = customers.history(edit tx, user, id)
 
   // A repeat would otherwise be told that nothing is missing, as if it had never been sold.
   purchases.refuse_repeat(edit tx, developer, new.reference)
@@ -55,5 +56,5 @@ fn complete(developer: Developer, edit tx: Tx, id: Int, new: NewCompletion) -> C
   })
 
   ledger.add_credits(edit tx, purchase.id.value, offer.credits)
-  Created(purchases.receipt_for(edit tx, http.caller_of_staff(developer), purchase))
+  Created(purchases.receipt_for(edit tx, user, purchase))
 }
