@@ -32,6 +32,17 @@ pub fn lines_of_purchase(edit tx: Tx, purchase_id: Int) -> List<Line> {
   tx.all<Line>("select * from {all_lines()} where purchase_id = {purchase_id} order by id")
 }
 
+// The purchase's own lines, and those that it took credit from.
+pub fn lines_paying_for(edit tx: Tx, purchase_id: Int) -> List<Line> {
+  tx.all<Line>("""
+    select * from {all_lines()}
+    where id in (
+      select id from {access.all_lines()} where purchase_id = {purchase_id}
+      union select line_id from {access.all_credits()} where purchase_id = {purchase_id})
+    order by id
+    """)
+}
+
 // Oldest first.
 pub fn lines_of_customer(edit tx: Tx, customer_id: Int) -> List<Line> {
   tx.all<Line>("select * from {all_lines()} where customer_id = {customer_id} order by id")

@@ -129,7 +129,7 @@ pub fn refuse_repeat(edit tx: Tx, developer: Developer, reference: Reference) {
   if earlier is not none { fail reference_taken() }
 }
 
-// A quote or a refund reads all of a customer's lines. Each seller has its own count, or a reseller
+// A quote reads all of a customer's lines. Each seller has its own count, or a reseller
 // could fill what's left to learn how much was bought elsewhere, and to stop anyone else's sales.
 const max_lines_per_customer = 10_000
 

@@ -5,6 +5,7 @@ import server/db { Tx }
 import server/http
 import server/verbs { Verbs }
 import ./access { Seller }
+import ./customers
 import ./ledger
 import ./lines { Repayment }
 import ./purchases { Purchase }
@@ -27,19 +28,16 @@ fn refund_purchase(seller: Seller, edit tx: Tx, id: Int) -> Unwound {
     fail error.conflict("that purchase is already refunded", code: "already_refunded")
   }
 
-  removed = lines.lost_with(ledger.lines_of_customer(edit tx, purchase.customer_id), id)
+  removed_plugin_ids: List<Int>? = if access.is_developer(seller.caller) {
+    history = customers.history(edit tx, seller.caller, purchase.customer_id)
+    lines.lost_with(history, id).keys().sorted()
+  } else {
+    none
+  }
+
   tx.must_change("update {sales} set refunded_at = now() where id = {id}")
 
   // If it completed a bundle, this frees its credit, which an earlier refund may have held back.
-  refunds = ledger.settle(edit tx, ledger.lines_of_customer(edit tx, purchase.customer_id))
-
-  Unwound {
-    refunded_cents: lines.total_of(refunds),
-    refunds,
-    removed_plugin_ids: if access.is_developer(seller.caller) {
-      removed.keys().sorted()
-    } else {
-      none
-    },
-  }
+  refunds = ledger.settle(edit tx, ledger.lines_paying_for(edit tx, id))
+  Unwound { refunded_cents: lines.total_of(refunds), refunds, removed_plugin_ids }
 }
