@@ -1,5 +1,5 @@
 #!/usr/bin/env python3
-"""Cancels a title that has a million sales, which is more than a request can hold in memory.
+"""Uses each route that reads sales, with a million of them, which is more than a request can hold.
 
 It needs the built server in PROGRAM, a free port in PORT and an empty database in DATABASE_URL.
 """
@@ -9,12 +9,14 @@ import subprocess
 import sys
 
 sys.path.insert(0, str(pathlib.Path(__file__).resolve().parent.parent / "test"))
-from server import add_plugin, running, timed
+from server import add_plugin, ok, running, sale, timed
 
 SALES = 1_000_000
 
 with running():
-    tape = add_plugin("Tape", 5_000, "promised")
+    tape, room = add_plugin("Tape", 5_000, "promised"), add_plugin("Room", 5_000, "promised")
+    echo = add_plugin("Echo", 5_000)
+    bundle = ok("POST", "/bundles", dict(name="All", price_cents=12_000, plugin_ids=[tape, room, echo]))["id"]
 
     # These are written directly, and without the rules' triggers, which would take minutes.
     subprocess.run(["psql", "-q", "-v", "ON_ERROR_STOP=1", os.environ["DATABASE_URL"], "-c", f"""
@@ -22,10 +24,25 @@ with running():
         insert into account (role, email)
           select 'customer', n || '@example.com' from generate_series(1, {SALES}) n;
         insert into purchase (customer_id, seller_id, reference, paid_cents)
-          select id, 1, email, 4000 from account where role = 'customer';
-        insert into line (purchase_id, plugin_id, share_cents) select id, {tape}, 4000 from purchase;
+          select id, 1, email, 8000 from account where role = 'customer';
+        insert into line (purchase_id, plugin_id, share_cents)
+          select id, plugin, 4000 from purchase, (values ({tape}), ({room})) title (plugin);
         alter table purchase enable trigger user; alter table line enable trigger user;
         analyze account, purchase, line"""], check=True)
 
+    late = timed("POST", "/purchases", sale("ann@example.com", "late", [tape], 4_000))
+    customer = f"/customers/{late['customer_id']}"
+    assert timed("GET", f"{customer}/quotes/{bundle}")["price_cents"] == 8_000
+    completion = timed("POST", f"{customer}/completions", dict(bundle_id=bundle, reference="all", paid_cents=8_000))
+    assert len(timed("GET", f"{customer}/plugins")["plugins"]) == 3
+    assert timed("POST", f"/purchases/{late['id']}/refund")["refunded_cents"] == 0
+    assert timed("POST", f"/purchases/{completion['id']}/refund")["refunded_cents"] == 12_000
+
+    assert timed("GET", "/undelivered")["total_cents"] == 8_000 * SALES
+    timed("PATCH", f"/plugins/{tape}", dict(price_cents=6_000))
+    assert timed("POST", f"/plugins/{room}/release")["fulfilled_lines"] == SALES
     canceled = timed("POST", f"/plugins/{tape}/cancel")
     assert (canceled["refunded_lines"], canceled["refunded_cents"]) == (SALES, 4_000 * SALES)
+    assert timed("GET", "/undelivered")["total_cents"] == 0
+    for path in ["/accounts", "/purchases", "/refunds?is_paid=false"]:
+        assert len(timed("GET", path)["items"]) == 100
