@@ -48,8 +48,12 @@ pub fn lines_of_customer(edit tx: Tx, customer_id: Int) -> List<Line> {
   tx.all<Line>("select * from {all_lines()} where customer_id = {customer_id} order by id")
 }
 
-pub fn lines_of_plugin(edit tx: Tx, _: Developer, plugin_id: Int) -> List<Line> {
-  tx.all<Line>("select * from {all_lines()} where plugin_id = {plugin_id} order by id")
+// A title can have more lines than fit in a request's memory, so this returns just the next batch.
+pub fn lines_of_plugin(edit tx: Tx, _: Developer, plugin_id: Int, after_id: Int) -> List<Line> {
+  tx.all<Line>("""
+    select * from {all_lines()} where plugin_id = {plugin_id} and id > {after_id}
+    order by id limit 50000
+    """)
 }
 
 pub fn count_lines(edit tx: Tx, customer_id: Int, seller_id: Int) -> Int {

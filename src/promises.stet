@@ -56,6 +56,15 @@ data Canceled is Json { plugin: Plugin, refunded_lines: Int, refunded_cents: Int
 fn cancel(developer: Developer, edit tx: Tx, id: Int) -> Canceled {
   plugin = end_promise(edit tx, developer, id, :canceled)
   bundles.drop_title(edit tx, developer, id)
-  refunds = ledger.settle(edit tx, ledger.lines_of_plugin(edit tx, developer, id))
-  Canceled { plugin, refunded_lines: refunds.size, refunded_cents: lines.total_of(refunds) }
+
+  var refunded_lines = 0, refunded_cents = 0, after_id = 0
+  loop {
+    batch = ledger.lines_of_plugin(edit tx, developer, id, after_id)
+    after_id = batch.last()?.id else break
+    refunds = ledger.settle(edit tx, batch)
+    refunded_lines += refunds.size
+    refunded_cents += lines.total_of(refunds)
+  }
+
+  Canceled { plugin, refunded_lines, refunded_cents }
 }
