@@ -28,14 +28,19 @@ spec fn is_for_accounts(route: Str) -> Bool {
     | "GET /customers/:id/quotes/:bundle_id"
 }
 
-fn add_routes(edit router: http.Router<Text>) {
-  // Any route that isn't listed, including a new one, is only for the developer.
-  claim before http.Router.adds(_, route, _) {
-    route.entry is :staff
-      or (route.entry is :credential and is_for_accounts(route.text))
-      or route.text == "GET /healthz"
-  }
+// Any route that isn't listed, wherever it's added, is only for staff.
+claim before http.Router.adds(_, route, _) {
+  route.entry is :staff
+    or (route.entry is :credential and is_for_accounts(route.text))
+    or route.text == "GET /healthz"
+}
 
+// And no customer or reseller ranks as staff.
+claim before http.serve(config: served) {
+  every role: Role { (Int(role) >= served.staff_role) == (role is :developer) }
+}
+
+fn add_routes(edit router: http.Router<Text>) {
   accounts.add_routes(edit router)
   plugins.add_routes(edit router)
   bundles.add_routes(edit router)
