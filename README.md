@@ -69,7 +69,7 @@ These hold for every input, of the functions that work out amounts from plain li
 - Canceling refunds the sum of the lines' shares, less their earlier refunds (6). That the undelivered report's SQL shows this sum is only tested.
 
 Of who sees what (7), two things are proved:
-- Every route, including any that's added later, takes only the developer, unless it's `GET /healthz` or one of the 13 that src/main.stet lists, which take a signed-in caller. That a token gets the right role, and what those 13 show to whom, is only tested.
+- Every route, including any that's added later, takes only the developer's role, unless it's `GET /healthz` or one of the 13 that src/main.stet lists, which take a signed-in caller. That a token gets the right role, that a customer can't use the three of those that write, and what the 13 show to whom, is only tested.
 - The record that shows a reseller a purchase or a refund is the same whatever the customer's id is. That each route makes it for the real caller is only tested.
 
 ### Checked at run time
@@ -82,6 +82,7 @@ The proofs take it that a line's credits and refunds fit in its share, and that'
 
 ### Only tested
 - **Amounts, from request to reply.** Generated histories of sales by three sellers, completions, refunds, payouts, releases, cancellations and changes to prices and bundles are compared with a model that follows each cent, and takes only ids from the server. After each step it checks every receipt, each caller's lists, the bundles and the undelivered report. Another test searches for a request that gets a 500.
+- **Which sales are one customer's.** Each letter of most alphabets is tried in an address, in capitals and with its accent apart.
 - **Who can reach what.** A test finds every route by itself, and tries it as another customer, another reseller and with a forged token.
-- **What a reseller or another customer can work out.** Two scenes compare their replies from every route, byte for byte, as the purchases made elsewhere differ. They leave out what NOTES.md allows: how much of a reseller's own sale was credited, and the gaps in ids. Nothing checks how long a reply takes.
-- **Races, crashes and retries.** The scripts in test/ also run the built server at its limits and as two copies, and slow/popular_title.py cancels a title with 100,000 sales, which takes about 8 seconds.
+- **What a reseller or another customer can work out.** Two scenes compare their replies from every route, byte for byte, as the purchases made elsewhere differ. They leave out what NOTES.md allows: how much of a reseller's own sale was credited, and the gaps in ids. A script checks that a reseller's refund isn't slowed by what was bought elsewhere. Nothing checks how long other replies take.
+- **Races, crashes and retries.** The scripts in test/ also run the built server at its limits and as two copies, and slow/popular_title.py cancels a title with 100,000 sales, which takes about 8 seconds. slow/million_sales.py uses the routes that read sales with a million of them.

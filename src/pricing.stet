@@ -113,7 +113,8 @@ pub fn quote(bundle_price: Cents, bundle: [Title], history: [Line]) -> Quote? {
     }
   }
 
-  // No title is charged for again, and so none can refund more than is left to pay for it.
+  // No title's share is more than its part of the price, less this quote's credit from it. One
+  // whose value was spent on another bundle has no credit, and so is charged for again.
   claim if result is some(offer) {
     parts = titles.share_out(bundle_price, bundle)
     not are_distinct(parts)
@@ -172,8 +173,8 @@ fn draw_credit(price: Cents, counting: [Line]) -> (List<Credit>, Cents) {
 }
 
 // Prices each title at its part of the bundle's price, less the credit from that same title. The
-// new payment is shared by these prices, so that a title which is already paid for gets none of it,
-// and isn't refunded twice if it's canceled.
+// new payment is shared by these prices, so that a title whose credit covers its part gets none of
+// it, and isn't refunded twice if it's canceled.
 fn less_credit(bundle_price: Cents, bundle: [Title], credits: [Credit]) -> List<Title> {
   require not bundle.is_empty()
   claim result.size == bundle.size
