@@ -1,0 +1,54 @@
+import keys
+import server/scenarios
+import ./scenes {
+  add_customer, add_plugin, add_reseller, cancel_title, developer, library, sell, test_keys,
+  undelivered, with_server,
+}
+
+with scenarios
+with Keys, keys.KeyChecks = test_keys()
+
+// ## Bodies
+
+test "a request to refund part of a purchase refunds nothing" {
+  with_server(() => {
+    (ann, a, b) = (add_customer("ann"), add_plugin("A", 10_000), add_plugin("B", 10_000))
+    path = "/purchases/{sell(developer(), ann.email, "1", [a, b], 15_000).int_at("id")}/refund"
+    expect developer().post(path, `{"cents": 500}`).status() == 400
+    expect developer().post(path, "\{\"plugin_ids\": [{a}]}").status() == 400
+    expect developer().post(path, "plugin=1", :text).status() == 400
+    expect library(ann) == [a, b] and developer().get("/refunds").int_at("items.size") == 0
+
+    expect developer().post(path, `{}`).int_at("refunded_cents") == 15_000
+  })
+}
+
+test "a cancellation, a release, a payout or a token that's asked for with terms doesn't happen" {
+  with_server(() => {
+    (ann, t) = (add_customer("ann"), add_plugin("T", 10_000, :promised))
+    _ = sell(developer(), ann.email, "1", [t], 10_000)
+    expect developer().post("/plugins/{t}/cancel", `{"dry_run": true}`).status() == 400
+    expect developer().post("/plugins/{t}/release", `{"on": "2027-06-01"}`).status() == 400
+    expect developer().get("/plugins/{t}").text_at("status") == "promised"
+    expect undelivered() == 10_000
+
+    expect cancel_title(t).int_at("refunded_cents") == 10_000
+    id = developer().get("/refunds").int_at("items.0.id")
+    expect developer().post("/refunds/{id}/paid", `{"cents": 100}`).status() == 400
+    expect developer().get("/refunds?is_paid=false").int_at("items.0.id") == id
+
+    expect developer().post("/accounts/{ann.id}/token", `{"days": 1}`).status() == 400
+    expect ann.client.get("/me").status() == 200
+  })
+}
+
+test "a refused body doesn't tell a reseller whether another's sale exists" {
+  with_server(() => {
+    (shop, rival, a) = (add_reseller("shop"), add_reseller("rival"), add_plugin("A", 10_000))
+    id = sell(rival.client, "ann@example.com", "1", [a], 10_000).int_at("id")
+    real = shop.client.post("/purchases/{id}/refund", `{"cents": 500}`)
+    absent = shop.client.post("/purchases/99/refund", `{"cents": 500}`)
+    expect real.status() == 400 and absent.status() == 400 and real.body == absent.body
+    expect developer().get("/refunds").int_at("items.size") == 0
+  })
+}
