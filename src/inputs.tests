@@ -1,8 +1,9 @@
 import keys
 import server/scenarios
+import server/test_db
 import ./scenes {
-  add_customer, add_plugin, add_reseller, cancel_title, developer, library, sell, test_keys,
-  undelivered, with_server,
+  add_bundle, refund, with_token, add_customer, add_plugin, add_reseller, cancel_title, developer,
+  library, sell, test_keys, undelivered, with_server,
 }
 
 with scenarios
@@ -50,5 +51,53 @@ test "a refused body doesn't tell a reseller whether another's sale exists" {
     absent = shop.client.post("/purchases/99/refund", `{"cents": 500}`)
     expect real.status() == 400 and absent.status() == 400 and real.body == absent.body
     expect developer().get("/refunds").int_at("items.size") == 0
+  })
+}
+
+// ## Every route, including any that's added later
+
+// Each table gets a row 2 that its writes would change, so these paths all name it.
+fn set_up_every_route() -> List<(Text, Text)> {
+  ann = add_customer("ann")
+  (a, t) = (add_plugin("A", 10_000), add_plugin("T", 10_000, :promised))
+  _ = (add_bundle("One", 9_000, [a]), add_bundle("Both", 15_000, [a, t]))
+  _ = refund(developer(), sell(developer(), ann.email, "1", [a, t], 15_000).int_at("id"))
+  _ = sell(developer(), ann.email, "2", [a], 10_000)
+
+  routes = scenarios.served_routes().filter(((_, pattern)) => pattern != "/healthz")
+  expect routes.size >= 24
+  routes.map(
+    ((method, pattern)) => (method, pattern.replace(":id", "2").replace(":bundle_id", "2"))
+  )
+}
+
+test "no write ignores a body" {
+  with_server(() => {
+    writes = set_up_every_route().filter(((method, _)) => method != "GET")
+    before = test_db.read_rows()
+    for (method, path) in writes {
+      for body in [
+        `{"x": 1}`,
+        `{"x": null}`,
+        `{} {"x": 1}`,
+        "[]",
+        "null",
+        "0",
+        `""`,
+        "x=1",
+        "\{",
+        " ",
+      ] {
+        expect developer().call(method, path, body).status() == 400
+        expect developer().call(method, path, body, :form).status() == 400
+        expect scenarios.anonymous().call(method, path, body).status() == 401
+        expect with_token("forger", "a token that was never issued")
+            .call(method, path, body)
+            .status()
+          == 401
+      }
+    }
+
+    expect test_db.read_rows() == before
   })
 }
