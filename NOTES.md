@@ -23,6 +23,10 @@
 7. A customer sees only their own purchases, and a reseller only their own sales.
 
 ## Other rules
+**Requests**
+- Five writes take no body: refund, paid, release, cancel and token. Any body but an empty one or `{}` gets 400. JSON's spaces are allowed in and around `{}`.
+- That 400 comes after a 401, and a 403 for the caller's role, but before any row is looked for.
+
 **Sales**
 - A payment is shared among its titles by their list prices when it's recorded, or evenly if they're all free. Odd cents go to the shares that rounding cut the most, and then to the lowest plugin id.
 - A reported sale is recorded at whatever was paid, even if the customer already has the plugin. If one of its titles has been canceled, that share is refunded at once.

@@ -54,6 +54,15 @@ test "a refused body doesn't tell a reseller whether another's sale exists" {
   })
 }
 
+test "an empty object may have spaces, and a caller's role is judged before their body" {
+  with_server(() => {
+    (ann, shop, t) = (add_customer("ann"), add_reseller("shop"), add_plugin("T", 10_000, :promised))
+    expect ann.client.post("/purchases/1/refund", `{"cents": 500}`).status() == 403
+    expect shop.client.post("/plugins/{t}/cancel", `{"dry_run": true}`).status() == 403
+    expect developer().post("/plugins/{t}/cancel", "\{ }\n").status() == 200
+  })
+}
+
 // ## Every route, including any that's added later
 
 // Each table gets a row 2 that its writes would change, so these paths all name it.

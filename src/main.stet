@@ -14,6 +14,7 @@ import ./bundles
 import ./completions
 import ./customers
 import ./database
+import ./inputs
 import ./payouts
 import ./plugins
 import ./promises
@@ -88,6 +89,7 @@ fn main() {
         request => access.sign_in(request, admin_token),
         http.json_errors,
         add_routes,
+        order: inputs.Strict { max_body: http_config.max_body },
       )
     }
   })
