@@ -1,5 +1,5 @@
 import keys
-import server/scenarios
+import server/scenarios { Reply }
 import server/test_db
 import ./scenes {
   add_bundle, refund, with_token, add_customer, add_plugin, add_reseller, cancel_title, developer,
@@ -18,6 +18,7 @@ test "a request to refund part of a purchase refunds nothing" {
     expect developer().post(path, `{"cents": 500}`).status() == 400
     expect developer().post(path, "\{\"plugin_ids\": [{a}]}").status() == 400
     expect developer().post(path, "plugin=1", :text).status() == 400
+    expect developer().post("{path}?plugin_id={a}", "").status() == 400
     expect library(ann) == [a, b] and developer().get("/refunds").int_at("items.size") == 0
 
     expect developer().post(path, `{}`).int_at("refunded_cents") == 15_000
@@ -29,6 +30,7 @@ test "a cancellation, a release, a payout or a token that's asked for with terms
     (ann, t) = (add_customer("ann"), add_plugin("T", 10_000, :promised))
     _ = sell(developer(), ann.email, "1", [t], 10_000)
     expect developer().post("/plugins/{t}/cancel", `{"dry_run": true}`).status() == 400
+    expect developer().post("/plugins/{t}/cancel?dry_run=true", "").status() == 400
     expect developer().post("/plugins/{t}/release", `{"on": "2027-06-01"}`).status() == 400
     expect developer().get("/plugins/{t}").text_at("status") == "promised"
     expect undelivered() == 10_000
@@ -60,6 +62,27 @@ test "an empty object may have spaces, and a caller's role is judged before thei
     expect ann.client.post("/purchases/1/refund", `{"cents": 500}`).status() == 403
     expect shop.client.post("/plugins/{t}/cancel", `{"dry_run": true}`).status() == 403
     expect developer().post("/plugins/{t}/cancel", "\{ }\n").status() == 200
+  })
+}
+
+// ## Query parameters
+
+fn refuses_field(reply: Reply, name: Str) -> Bool {
+  reply.status() == 400 and reply.text_at("field") == name
+}
+
+test "a mistyped or empty filter is refused by name" {
+  with_server(() => {
+    expect refuses_field(developer().get("/refunds?isPaid=false"), "isPaid")
+    expect refuses_field(developer().get("/refunds?is_paid="), "is_paid")
+    expect refuses_field(developer().get("/accounts?email="), "email")
+    expect refuses_field(developer().get("/purchases?customer_id="), "customer_id")
+    expect refuses_field(developer().get("/bundles?after="), "after")
+    expect refuses_field(developer().get("/undelivered?plugin_id=1"), "plugin_id")
+
+    expect developer().get("/refunds?is_paid=false&limit=1").status() == 200
+    expect developer().get("/healthz?x=1").status() == 200
+    expect scenarios.anonymous().get("/refunds?isPaid=false").status() == 401
   })
 }
 
