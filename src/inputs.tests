@@ -1,5 +1,5 @@
 import keys
-import server/scenarios { Reply }
+import server/scenarios { Reply, TestClient }
 import server/test_db
 import ./scenes {
   add_bundle, refund, with_token, add_customer, add_plugin, add_reseller, cancel_title, developer,
@@ -103,6 +103,10 @@ fn set_up_every_route() -> List<(Text, Text)> {
   )
 }
 
+fn strangers() -> List<TestClient> {
+  [scenarios.anonymous(), with_token("forger", "a token that was never issued")]
+}
+
 test "no write ignores a body" {
   with_server(() => {
     writes = set_up_every_route().filter(((method, _)) => method != "GET")
@@ -122,14 +126,60 @@ test "no write ignores a body" {
       ] {
         expect developer().call(method, path, body).status() == 400
         expect developer().call(method, path, body, :form).status() == 400
-        expect scenarios.anonymous().call(method, path, body).status() == 401
-        expect with_token("forger", "a token that was never issued")
-            .call(method, path, body)
-            .status()
-          == 401
+        for stranger in strangers() { expect stranger.call(method, path, body).status() == 401 }
       }
     }
 
     expect test_db.read_rows() == before
+  })
+}
+
+// Every name that some route takes, and a few that none does.
+const names: List<Text> = [
+  "after", "limit", "email", "status", "customer_id", "reference", "is_paid", "purchase_id", "id",
+  "Limit", "limit.0", "dry_run",
+]
+
+// A handler that reads a parameter refuses to have it twice. So if the pair gets through, the name
+// was let in and then ignored.
+test "no route ignores a query parameter" {
+  with_server(() => {
+    routes = set_up_every_route()
+    before = test_db.read_rows()
+    for (method, path) in routes {
+      for name in names {
+        for query in ["{name}=1&{name}=1", "{name}=", "{name}"] {
+          expect refuses_field(developer().call(method, "{path}?{query}", ""), name)
+        }
+      }
+
+      for stranger in strangers() {
+        expect stranger.call(method, "{path}?x=", "").status() == 401
+      }
+    }
+
+    expect test_db.read_rows() == before
+  })
+}
+
+test "a filter is applied or refused, however it's spelled" {
+  with_server(() => {
+    _ = set_up_every_route()
+    for query in ["is%5Fpaid=true", "is_paid=%74rue", "&is_paid=true&"] {
+      expect developer().get("/refunds?{query}").int_at("items.size") == 0
+    }
+
+    for value in ["+", "%20", "%00", "%", "null", "1;x=1"] {
+      for name in ["is_paid", "purchase_id", "limit", "after"] {
+        expect developer().get("/refunds?{name}={value}").status() == 400
+      }
+    }
+
+    expect refuses_field(developer().get("/refunds?limit=1&is+paid=true"), "is paid")
+    expect refuses_field(developer().get("/refunds??is_paid=true"), "?is_paid")
+    expect developer().get("/refunds?=true").status() == 400
+    expect developer().get("/refunds?").int_at("items.size") == 2
+    expect developer().call("HEAD", "/refunds?is_paid=true", "").status() == 200
+    expect developer().call("HEAD", "/refunds?isPaid=true", "").status() == 400
   })
 }
