@@ -25,7 +25,8 @@
 ## Other rules
 **Requests**
 - Five writes take no body: refund, paid, release, cancel and token. Any body but an empty one or `{}` gets 400. JSON's spaces are allowed in and around `{}`.
-- That 400 comes after a 401, and a 403 for the caller's role, but before any row is looked for.
+- On every route but `GET /healthz`, a query parameter that the route doesn't take, or that has an empty value, gets 400 with its name in `field`.
+- These 400s come after a 401, and a 403 for the caller's role, but before any row is looked for.
 
 **Sales**
 - A payment is shared among its titles by their list prices when it's recorded, or evenly if they're all free. Odd cents go to the shares that rounding cut the most, and then to the lowest plugin id.

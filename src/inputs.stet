@@ -2,7 +2,31 @@
 // what they asked for. This refuses such a request, before its route runs.
 import error
 import json { Json }
+import url
 import server/http
+
+// A route that isn't listed takes none. Each of these has to be a field of its handler's inputs.
+table parameters_of(route: Str) -> List<Text> {
+  "GET /accounts"  => ["after", "limit", "email"]
+  "GET /plugins"   => ["after", "limit", "status"]
+  "GET /bundles"   => ["after", "limit"]
+  "GET /purchases" => ["after", "limit", "customer_id", "reference"]
+  "GET /refunds"   => ["after", "limit", "is_paid", "purchase_id"]
+  else             => []
+}
+
+fn check_query(route: Str, query: Str) {
+  taken = parameters_of(route)
+  for sent in url.parse_query(query) {
+    if not taken.has(sent.name) {
+      fail error.with_field(error.bad_request("isn't a parameter of this route"), sent.name)
+    }
+
+    if sent.value.is_empty() {
+      fail error.with_field(error.bad_request("can't be empty"), sent.name)
+    }
+  }
+}
 
 // These handlers read a record, and the library refuses any name that isn't one of its fields.
 fn takes_body(route: Str) -> Bool {
@@ -28,7 +52,9 @@ pub Strict is http.Order<Text> {
     found = arrived.require_route()
     arrived.require_caller()
 
-    route = "{found.method} {arrived.pattern(found)}"
+    method = if found.method == "HEAD" { "GET" } else { found.method }
+    route = "{method} {arrived.pattern(found)}"
+    if arrived.request().target().cut('?').1 is some(query) { check_query(route, query) }
     if found.writes and not takes_body(route) {
       arrived.read_body(steps, @max_body)
       refuse_body(arrived.body())
