@@ -1,6 +1,7 @@
+import json
 import keys
 import tasks
-import server/scenarios
+import server/scenarios { Reply }
 import ./scenes {
   Person, add_bundle, add_customer, add_plugin, add_reseller, ask_price, cancel_title, refund,
   undelivered, check_out, library, column, developer, is_conflict, sell, test_keys, with_server,
@@ -160,5 +161,60 @@ test "a refund and a checkout at once don't both get the same cents" {
     is_sold = replies[0].status() == 201
     expect is_sold or is_conflict(replies[0], "price_changed")
     expect replies[1].int_at("refunded_cents") == if is_sold { 0 } else { 10_000 }
+  })
+}
+
+// ## Checkouts that name their titles
+
+fn check_out_titles(
+  customer: Person,
+  bundle_id: Int,
+  plugin_ids: List<Int>,
+  paid_cents: Int,
+  reference: Str = "named",
+) -> Reply {
+  body = json.object()
+    .put("bundle_id", bundle_id)
+    .put("reference", reference)
+    .put("plugin_ids", plugin_ids)
+    .put("paid_cents", paid_cents)
+  developer().post("/customers/{customer.id}/completions", body.finish())
+}
+
+fn set_titles(bundle_id: Int, plugin_ids: List<Int>) -> Reply {
+  developer().patch("/bundles/{bundle_id}", json.object().put("plugin_ids", plugin_ids).finish())
+}
+
+test "a checkout is refused if a title has left the bundle since its quote" {
+  with_server(() => {
+    ann = add_customer("ann")
+    (a, b, c) = (add_plugin("A", 10_000), add_plugin("B", 10_000), add_plugin("C", 10_000))
+    bundle = add_bundle("All", 20_000, [a, b, c])
+    first = sell(developer(), ann.email, "first", [a], 10_000).int_at("id")
+    expect ask_price(ann, bundle).int_at("price_cents") == 10_000
+    expect set_titles(bundle, [a, b]).int_at("price_cents") == 20_000
+
+    expect is_conflict(check_out_titles(ann, bundle, [a, b, c], 10_000), "bundle_changed")
+    expect is_conflict(check_out_titles(ann, bundle, [a, b, c], 9_999), "bundle_changed")
+    expect is_conflict(check_out_titles(ann, bundle, [b], 10_000), "bundle_changed")
+    expect check_out_titles(ann, bundle, [a, b, b], 10_000).status() == 400
+    expect is_conflict(check_out_titles(ann, bundle, [b, a], 9_999), "price_changed")
+    expect ann.client.get("/purchases/{first}").int_at("lines.0.value_left_cents") == 10_000
+    expect check_out_titles(ann, bundle, [b, a], 10_000).status() == 201
+  })
+}
+
+test "after a cancellation, a checkout that names no titles is judged by its price alone" {
+  with_server(() => {
+    (bo, a, b) = (add_customer("bo"), add_plugin("A", 10_000), add_plugin("B", 10_000))
+    t = add_plugin("T", 10_000, :promised)
+    bundle = add_bundle("All", 21_000, [a, b, t])
+    _ = sell(developer(), bo.email, "first", [a], 10_000)
+    expect ask_price(bo, bundle).int_at("price_cents") == 11_000
+    _ = cancel_title(t)
+
+    expect is_conflict(check_out_titles(bo, bundle, [a, b, t], 11_000), "bundle_changed")
+    expect is_conflict(check_out(bo, bundle, "second", 11_000), "price_changed")
+    expect check_out(bo, bundle, "second", 4_000).status() == 201
   })
 }
