@@ -10,7 +10,7 @@ import ./customers
 import ./ledger
 import ./lines { Line }
 import ./money { Cents }
-import ./plugins
+import ./plugins { PluginIds }
 import ./pricing { Quote }
 import ./purchases { NewPurchase, Receipt, Reference }
 
@@ -30,11 +30,28 @@ fn quote_for(edit tx: Tx, history: [Line], bundle_id: Int) -> Quote {
     else fail error.conflict("the customer has all of that bundle", code: "nothing_missing")
 }
 
-data NewCompletion is Json { bundle_id: Int, reference: Reference, paid_cents: Cents }
+data NewCompletion {
+  bundle_id: Int,
+  reference: Reference,
+  plugin_ids: PluginIds? = none,  // The titles that were quoted.
+  paid_cents: Cents,
+}
+
+// A store that sends null has lost its list, and shouldn't have the check skipped unnoticed.
+NewCompletion is Json { null_is_none = false }
 
 // The developer's store sends this at checkout. The price is worked out again, in the transaction
 // that spends the credit, so two checkouts can't both use one quote's credit.
 fn complete(developer: Developer, edit tx: Tx, id: Int, new: NewCompletion) -> Created<Receipt> {
+  // A checkout that names its titles buys exactly those, or nothing.
+  claim before ledger.add_lines(_, _, sold) {
+    if new.plugin_ids is some(named) {
+      every plugin_id: Int {
+        named.has(plugin_id) == any share in sold { share.plugin_id == plugin_id }
+      }
+    }
+  }
+
   user = http.caller_of_staff(developer)
   history = customers.history(edit tx, user, id)
 

@@ -2,6 +2,7 @@ import json
 import keys
 import tasks
 import server/scenarios { Reply }
+import server/test_db
 import ./scenes {
   Person, add_bundle, add_customer, add_plugin, add_reseller, ask_price, cancel_title, refund,
   undelivered, check_out, library, column, developer, is_conflict, sell, test_keys, with_server,
@@ -216,5 +217,71 @@ test "after a cancellation, a checkout that names no titles is judged by its pri
     expect is_conflict(check_out_titles(bo, bundle, [a, b, t], 11_000), "bundle_changed")
     expect is_conflict(check_out(bo, bundle, "second", 11_000), "price_changed")
     expect check_out(bo, bundle, "second", 4_000).status() == 201
+  })
+}
+
+// Returns the ids whose bits are set.
+fn subset(ids: [Int], bits: Int) -> List<Int> {
+  var chosen = List<Int>()
+  for i, id in ids {
+    if ((bits >> i) & 1) == 1 { chosen.push(id) }
+  }
+
+  chosen
+}
+
+test "whatever a bundle has and a checkout names, it buys just those or changes nothing" {
+  with_server(() => {
+    Shop { ann, echo, tape, room, with_tape, .. } = open_shop()
+
+    // These are all the bundles that Ann lacks a title of. No plugin has the id 99.
+    for held in 2..8 {
+      included = subset([echo, tape, room], held)
+      expect set_titles(with_tape, included).status() == 200
+      price = ask_price(ann, with_tape).int_at("price_cents")
+      before = test_db.read_rows()
+      for named in 1..16 {
+        if named == held { continue }
+        reply =
+          check_out_titles(ann, with_tape, subset([echo, tape, room, 99], named), price, "{held}")
+        expect is_conflict(reply, "bundle_changed")
+      }
+
+      expect test_db.read_rows() == before
+      receipt = check_out_titles(ann, with_tape, included.reversed(), price, "{held}")
+      expect column(receipt, "lines", "plugin_id") == included.sorted()
+      _ = refund(developer(), receipt.int_at("id"))
+    }
+  })
+}
+
+test "a checkout's list can't be empty or null, and is compared only if something is missing" {
+  with_server(() => {
+    Shop { ann, echo, tape, with_tape, .. } = open_shop()
+    expect check_out_titles(ann, with_tape, [], 5_000).status() == 400
+    with_null =
+      "\{\"bundle_id\":{with_tape},\"reference\":\"2\",\"paid_cents\":5000,\"plugin_ids\":null}"
+    expect developer().post("/customers/{ann.id}/completions", with_null).status() == 400
+
+    _ = set_titles(with_tape, [echo])
+    expect is_conflict(check_out_titles(ann, with_tape, [echo, tape], 5_000), "nothing_missing")
+  })
+}
+
+test "a checkout that races a change to its bundle gets the titles that it named, or none" {
+  with_server(() => {
+    Shop { ann, echo, tape, room, with_tape, .. } = open_shop()
+    at = each(0, 1)
+    replies = tasks.map_index(2, i => {
+      if i == at {
+        check_out_titles(ann, with_tape, [echo, tape], 5_000)
+      } else {
+        set_titles(with_tape, [echo, room])
+      }
+    })
+
+    is_sold = replies[at].status() == 201
+    expect is_sold or is_conflict(replies[at], "bundle_changed")
+    expect if is_sold { library(ann) == [echo, tape] } else { library(ann) == [echo] }
   })
 }
