@@ -21,6 +21,7 @@
 5. Nobody gets back more than they paid, and no money is lost: the shares of a sale add up to what was paid.
 6. What's shown as paid for undelivered work is what canceling every promised title would refund.
 7. A customer sees only their own purchases, and a reseller only their own sales.
+8. A checkout that names its titles buys exactly those, or nothing.
 
 ## Other rules
 **Requests**
@@ -38,6 +39,7 @@
 **Completions**
 - Every unrefunded line for one of the bundle's titles counts, whoever sold it, even if the title is still promised or was bought twice. The oldest is used first, and what isn't needed stays on the line.
 - A quote reserves nothing, and a checkout is refused unless it pays the price as it is then. So a store should record the completion before it captures the payment.
+- A checkout may send `plugin_ids`: the titles in its quote's `shares`, in any order. If those aren't exactly the bundle's titles now, it gets 409 `bundle_changed`, even for an id that no plugin has. As with a sale's list, one that's empty, null or has an id twice gets 400.
 - There's no quote for a customer who has all of a bundle. So a bundle with no plugins isn't for sale, which is how to withdraw one.
 - A completion covers all of the bundle's titles. Its payment is shared by each title's part of the bundle's price, less the credit from that title. Credited money stays a share of the line that first paid it.
 

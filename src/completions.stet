@@ -52,6 +52,10 @@ fn complete(developer: Developer, edit tx: Tx, id: Int, new: NewCompletion) -> C
     }
   }
 
+  if new.plugin_ids is some(named) and named.is_empty() {
+    fail error.bad_request("a sale needs a plugin")
+  }
+
   user = http.caller_of_staff(developer)
   history = customers.history(edit tx, user, id)
 
@@ -59,6 +63,13 @@ fn complete(developer: Developer, edit tx: Tx, id: Int, new: NewCompletion) -> C
   purchases.refuse_repeat(edit tx, developer, new.reference)
 
   offer = quote_for(edit tx, history, new.bundle_id)
+  if new.plugin_ids is some(named) and not offer.is_for(named) {
+    fail error.conflict(
+      "those aren't the bundle's titles now, so get a new quote",
+      code: "bundle_changed",
+    )
+  }
+
   if new.paid_cents != offer.price_cents {
     fail error.conflict("that isn't the price now, so get a new quote", code: "price_changed")
   }

@@ -24,6 +24,12 @@ pub data Quote is Json {
   missing_list_price_cents: Int,  // What those cost singly.
 }
 
+// Whether the quote is for just these titles, in any order.
+pub fn Quote.is_for(self, plugin_ids: [Int]) -> Bool {
+  @shares.all(share => plugin_ids.has(share.plugin_id))
+    and plugin_ids.all(id => @shares.any(share => share.plugin_id == id))
+}
+
 // A line counts if it still stands, and is for one of the bundle's titles.
 spec fn counts(line: Line, bundle: [Title]) -> Bool {
   not line.is_purchase_refunded
