@@ -19,8 +19,14 @@ pub fn add_routes(edit router: http.Router<Text>) {
   router.change("POST /customers/:id/completions", complete)
 }
 
+spec fn is_within_limit(credits: [pricing.Credit]) -> Bool {
+  credits.count(credit => credit.cents > 0) <= 10_000
+}
+
 // A quote reserves nothing.
 fn show_quote(user: User, edit tx: Tx, id: Int, bundle_id: Int) -> Quote {
+  claim if succeeds { is_within_limit(result.credits) }
+
   quote_for(edit tx, customers.history(edit tx, user, id), bundle_id)
 }
 
@@ -51,6 +57,8 @@ fn complete(developer: Developer, edit tx: Tx, id: Int, new: NewCompletion) -> C
       }
     }
   }
+
+  claim before ledger.add_credits(_, _, credits) { is_within_limit(credits) }
 
   if new.plugin_ids is some(named) and named.is_empty() {
     fail error.bad_request("a sale needs a plugin")
