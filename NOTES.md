@@ -22,6 +22,7 @@
 6. What's shown as paid for undelivered work is what canceling every promised title would refund.
 7. A customer sees only their own purchases, and a reseller only their own sales.
 8. A checkout that names its titles buys exactly those, or nothing.
+9. No checkout takes credit from more than 10,000 lines, and one that's accepted can be refunded, also while other sales arrive.
 
 ## Other rules
 **Requests**
@@ -40,6 +41,8 @@
 - Every unrefunded line for one of the bundle's titles counts, whoever sold it, even if the title is still promised or was bought twice. The oldest is used first, and what isn't needed stays on the line.
 - A quote reserves nothing, and a checkout is refused unless it pays the price as it is then. So a store should record the completion before it captures the payment.
 - A checkout may send `plugin_ids`: the titles in its quote's `shares`, in any order. If those aren't exactly the bundle's titles now, it gets 409 `bundle_changed`, even for an id that no plugin has. As with a sale's list, one that's empty, null or has an id twice gets 400.
+- A quote or a checkout that would take credit from more than 10,000 lines gets 409 `too_many_lines`. A line that would give no cents isn't counted.
+- A checkout's 409s come in this order: `reference_taken`, `nothing_missing`, `too_many_lines`, `bundle_changed`, `price_changed`, and `too_many_lines` for the developer's own count as a seller.
 - There's no quote for a customer who has all of a bundle. So a bundle with no plugins isn't for sale, which is how to withdraw one.
 - A completion covers all of the bundle's titles. Its payment is shared by each title's part of the bundle's price, less the credit from that title. Credited money stays a share of the line that first paid it.
 

@@ -30,10 +30,23 @@ fn show_quote(user: User, edit tx: Tx, id: Int, bundle_id: Int) -> Quote {
   quote_for(edit tx, customers.history(edit tx, user, id), bundle_id)
 }
 
+// Other sales wait while a checkout or its refund goes through these lines.
+const max_credited_lines = 10_000
+
 fn quote_for(edit tx: Tx, history: [Line], bundle_id: Int) -> Quote {
+  claim if succeeds { is_within_limit(result.credits) }
+
   bundle = bundles.find(edit tx, bundle_id)
-  pricing.quote(bundle.price_cents, plugins.find_titles(edit tx, bundle.plugin_ids), history)
-    else fail error.conflict("the customer has all of that bundle", code: "nothing_missing")
+  offer = pricing.quote(
+    bundle.price_cents,
+    plugins.find_titles(edit tx, bundle.plugin_ids),
+    history,
+  ) else fail error.conflict("the customer has all of that bundle", code: "nothing_missing")
+  if offer.credits.count(credit => credit.cents > 0) > max_credited_lines {
+    fail error.conflict("that would take credit from too many lines", code: "too_many_lines")
+  }
+
+  offer
 }
 
 data NewCompletion {
