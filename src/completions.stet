@@ -73,6 +73,9 @@ fn complete(developer: Developer, edit tx: Tx, id: Int, new: NewCompletion) -> C
 
   claim before ledger.add_credits(_, _, credits) { is_within_limit(credits) }
 
+  // Nothing bounds a history, and other sales may be waiting.
+  claim ledger.lines_of_customer never called
+
   if new.plugin_ids is some(named) and named.is_empty() {
     fail error.bad_request("a sale needs a plugin")
   }

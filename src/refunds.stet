@@ -22,6 +22,9 @@ data Unwound is Json {
 }
 
 fn refund_purchase(seller: Seller, edit tx: Tx, id: Int) -> Unwound {
+  // Nothing bounds a history, which can go on growing after the purchase.
+  claim ledger.lines_of_customer never called
+
   sales = access.sales(seller)
   purchase = error.found(tx.find<Purchase>(sales, id))
   if purchase.refunded_at is not none {
