@@ -6,47 +6,63 @@ import server/http { Created }
 import server/verbs { Verbs }
 import ./access { Developer, User }
 import ./bundles
-import ./customers
+import ./customers { Customer }
 import ./ledger
 import ./lines { Line }
 import ./money { Cents }
 import ./plugins { PluginIds }
-import ./pricing { Quote }
+import ./pricing { Credit, Quote }
 import ./purchases { NewPurchase, Receipt, Reference }
+import ./titles { Title }
 
 pub fn add_routes(edit router: http.Router<Text>) {
   router.query("GET /customers/:id/quotes/:bundle_id", show_quote)
   router.change("POST /customers/:id/completions", complete)
 }
 
-spec fn is_within_limit(credits: [pricing.Credit]) -> Bool {
+// Other sales wait while a checkout or its refund goes through these lines.
+const max_credited_lines = 10_000
+
+spec fn is_within_limit(credits: [Credit]) -> Bool {
   credits.count(credit => credit.cents > 0) <= 10_000
+}
+
+fn quote_from(history: [Line], bundle_price: Cents, included: [Title]) -> Quote {
+  claim if succeeds { is_within_limit(result.credits) }
+
+  offer = pricing.quote(bundle_price, included, history)
+    else fail error.conflict("the customer has all of that bundle", code: "nothing_missing")
+  if offer.credits.count(credit => credit.cents > 0) > max_credited_lines {
+    fail error.conflict("that would take credit from too many lines", code: "too_many_lines")
+  }
+
+  offer
+}
+
+// Unless it `lists_every_line`, the quote may leave out lines that give no cents.
+fn quote_for(
+  edit tx: Tx,
+  customer: Customer,
+  bundle_id: Int,
+  lists_every_line: Bool = false,
+) -> Quote {
+  claim if succeeds { is_within_limit(result.credits) }
+
+  bundle = bundles.find(edit tx, bundle_id)
+  included = plugins.find_titles(edit tx, bundle.plugin_ids)
+
+  // One line over the limit is enough to refuse it, however long the history is.
+  enough = customer.lines_toward(edit tx, bundle.plugin_ids, max_credited_lines + 1)
+  offer = quote_from(enough, bundle.price_cents, included)
+  if not lists_every_line { return offer }
+  quote_from(customer.history(edit tx), bundle.price_cents, included)
 }
 
 // A quote reserves nothing.
 fn show_quote(user: User, edit tx: Tx, id: Int, bundle_id: Int) -> Quote {
   claim if succeeds { is_within_limit(result.credits) }
 
-  quote_for(edit tx, customers.history(edit tx, user, id), bundle_id)
-}
-
-// Other sales wait while a checkout or its refund goes through these lines.
-const max_credited_lines = 10_000
-
-fn quote_for(edit tx: Tx, history: [Line], bundle_id: Int) -> Quote {
-  claim if succeeds { is_within_limit(result.credits) }
-
-  bundle = bundles.find(edit tx, bundle_id)
-  offer = pricing.quote(
-    bundle.price_cents,
-    plugins.find_titles(edit tx, bundle.plugin_ids),
-    history,
-  ) else fail error.conflict("the customer has all of that bundle", code: "nothing_missing")
-  if offer.credits.count(credit => credit.cents > 0) > max_credited_lines {
-    fail error.conflict("that would take credit from too many lines", code: "too_many_lines")
-  }
-
-  offer
+  quote_for(edit tx, customers.find(edit tx, user, id), bundle_id, lists_every_line: true)
 }
 
 data NewCompletion {
@@ -81,12 +97,12 @@ fn complete(developer: Developer, edit tx: Tx, id: Int, new: NewCompletion) -> C
   }
 
   user = http.caller_of_staff(developer)
-  history = customers.history(edit tx, user, id)
+  customer = customers.find(edit tx, user, id)
 
   // A repeat would otherwise be told that nothing is missing, as if it had never been sold.
   purchases.refuse_repeat(edit tx, developer, new.reference)
 
-  offer = quote_for(edit tx, history, new.bundle_id)
+  offer = quote_for(edit tx, customer, new.bundle_id)
   if new.plugin_ids is some(named) and not offer.is_for(named) {
     fail error.conflict(
       "those aren't the bundle's titles now, so get a new quote",

@@ -13,19 +13,31 @@ pub fn add_routes(edit router: http.Router<Text>) {
   router.query("GET /customers/:id/plugins", show_library)
 }
 
-// Returns all of the customer's lines, oldest first. It's 404 for anyone but them and the
-// developer.
-pub fn history(edit tx: Tx, user: User, customer_id: Int) -> List<Line> {
+// A customer whose lines the caller may see.
+pub type Customer { id: Int }
+
+// It's 404 for anyone but that customer and the developer.
+pub fn find(edit tx: Tx, user: User, customer_id: Int) -> Customer {
   visible = access.visible_accounts(user)
   id = tx.one<Int>("select id from {visible} where id = {customer_id} and role = 'customer'")
-  ledger.lines_of_customer(edit tx, error.found(id))
+  Customer { id: error.found(id) }
+}
+
+pub fn Customer.history(self, edit tx: Tx) -> List<Line> { ledger.lines_of_customer(edit tx, @id) }
+
+pub fn Customer.lines_covering(self, edit tx: Tx) -> List<Line> {
+  ledger.lines_covering(edit tx, @id)
+}
+
+pub fn Customer.lines_toward(self, edit tx: Tx, plugin_ids: [Int], most: Int) -> List<Line> {
+  ledger.lines_toward(edit tx, @id, plugin_ids, most)
 }
 
 data Library is Json { plugins: List<Plugin> }
 
 // A plugin's status says whether it's been delivered, or is still promised.
 fn show_library(user: User, edit tx: Tx, id: Int) -> Library {
-  owned = lines.owned_plugins(history(edit tx, user, id)).keys()
+  owned = lines.owned_plugins(find(edit tx, user, id).lines_covering(edit tx)).keys()
   Library {
     plugins: tx.all<Plugin>("select * from {access.plugins()} where id = any({owned}) order by id"),
   }

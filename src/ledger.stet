@@ -4,7 +4,7 @@ import json { Json }
 import sql { Row }
 import server/db { Tx }
 import server/row
-import ./access { Developer, Purchases }
+import ./access { Developer, Lines, Purchases }
 import ./lines { Line, Repayment }
 import ./money { Cents }
 import ./pricing
@@ -46,6 +46,46 @@ pub fn lines_paying_for(edit tx: Tx, purchase_id: Int) -> List<Line> {
 // Oldest first.
 pub fn lines_of_customer(edit tx: Tx, customer_id: Int) -> List<Line> {
   tx.all<Line>("select * from {all_lines()} where customer_id = {customer_id} order by id")
+}
+
+fn unrefunded_lines(customer_id: Int) -> sql.Rows<Lines> {
+  access.all_lines().read_only().where("""
+    line.purchase_id in (
+      select purchase.id from {access.all_purchases()}
+      where purchase.customer_id = {customer_id} and purchase.refunded_at is null)
+    """)
+}
+
+// The oldest and the newest unrefunded line for each of a customer's plugins. Those show what they
+// have, and whether more than one purchase covers it, however long their history is.
+pub fn lines_covering(edit tx: Tx, customer_id: Int) -> List<Line> {
+  tx.all<Line>("""
+    select * from {all_lines()}
+    where id = any(array(
+      select unnest(array[min(id), max(id)]) from {unrefunded_lines(customer_id)}
+      group by plugin_id))
+    order by id
+    """)
+}
+
+// The first `most` lines that have cents to give toward a bundle of these plugins, along with
+// `lines_covering`, oldest first. A quote that takes credit from no more than `most` comes to the
+// same amounts from these as from the whole history.
+pub fn lines_toward(edit tx: Tx, customer_id: Int, plugin_ids: [Int], most: Int) -> List<Line> {
+  // The ids are sorted first, so that no line's credits are added up once there are enough.
+  var found = tx.all<Line>("""
+    select whole.*
+    from (
+      select id from {unrefunded_lines(customer_id)}
+      where plugin_id = any({plugin_ids}) and share_cents > 0 order by id) oldest,
+      lateral (select * from {all_lines()} where id = oldest.id limit 1) whole
+    where whole.credited_cents < whole.share_cents
+    order by oldest.id limit {most}
+    """)
+  found.append(lines_covering(edit tx, customer_id))
+  found.sort_by(line => line.id)
+  found.dedup_by(line => line.id)
+  found
 }
 
 // A title can have more lines than fit in a request's memory, so this returns just the next batch.

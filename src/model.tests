@@ -2,7 +2,12 @@
 // model keeps its own catalog and works out every amount. It takes only ids from the server.
 import json
 import keys
+import server/db
 import server/scenarios { Reply }
+import server/test_db
+import ./ledger
+import ./plugins as catalog
+import ./pricing
 import ./scenes { Person, column, developer, test_keys, with_server }
 
 with scenarios
@@ -140,6 +145,16 @@ fn Model.sell(edit self, seller: Person, customer: Person, plugins: List<Int>, p
   @add(order, deal(paid, @list_prices(order.plugins)))
 }
 
+// The server stops loading lines at 10,001, which no history here reaches. This stops at `most`.
+fn quote_from_few(customer_id: Int, bundle: Bundle, most: Int) -> pricing.Quote? {
+  with db.Pool = db.new_pool(), db.Db = test_db.of_scene() {
+    db.snapshot(tx => {
+      loaded = ledger.lines_toward(edit tx, customer_id, bundle.plugins, most)
+      pricing.quote(bundle.price, catalog.find_titles(edit tx, bundle.plugins), loaded)
+    })
+  }
+}
+
 fn Model.complete(edit self, customer: Person, bundle_id: Int) {
   Bundle { price, plugins } = copy @bundles[bundle_id]
   offer = scenes.ask_price(customer, bundle_id)
@@ -166,6 +181,15 @@ fn Model.complete(edit self, customer: Person, bundle_id: Int) {
   expect column(offer, "shares", "cents") == shares
   expect offer.json_at("missing_plugin_ids") == json.encode(missing)
   expect offer.int_at("missing_list_price_cents") == @list_prices(missing).sum()
+
+  drawn_on = Set.of(spent.map(i => (@cents[i].purchase, @cents[i].plugin))).size
+  for limit in 0..=drawn_on {
+    short =
+      quote_from_few(customer.id, @bundles[bundle_id], limit + 1) else panic("a title is missing")
+    expect short.missing_plugin_ids == missing
+    expect (short.credits.count(credit => credit.cents > 0) > limit) == (drawn_on > limit)
+    expect drawn_on > limit or short.shares.map(share => Int(share.cents)) == shares
+  }
 
   id = scenes.check_out(customer, bundle_id, "{@orders.size}", to_pay).int_at("id")
   for i in spent { @cents[i].spent_on = id }

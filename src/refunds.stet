@@ -32,8 +32,8 @@ fn refund_purchase(seller: Seller, edit tx: Tx, id: Int) -> Unwound {
   }
 
   removed_plugin_ids: List<Int>? = if access.is_developer(seller.caller) {
-    history = customers.history(edit tx, seller.caller, purchase.customer_id)
-    lines.lost_with(history, id).keys().sorted()
+    customer = customers.find(edit tx, seller.caller, purchase.customer_id)
+    lines.lost_with(customer.lines_covering(edit tx), id).keys().sorted()
   } else {
     none
   }
