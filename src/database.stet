@@ -210,5 +210,51 @@ pub Migrations is db.Schema {
         where account.id = chosen.id and account.email <> chosen.spelling
         """,
     ),
+
+    // These three say what the rules that they replace did, but look each row up by its key. Until
+    // Postgres has statistics, it can plan a join to read every purchase for each credit.
+    db_rules.always(
+      "each_cent_is_credited_once",
+      "line",
+      """
+        share_cents >= (
+          select coalesce(sum(cents), 0) from credit
+          where line_id = line.id
+            and (select refunded_at from purchase where id = credit.purchase_id) is null)
+        """,
+    ),
+    db_rules.drop("no_cent_is_credited_twice"),
+    db_rules.always(
+      "refunds_are_what_is_due",
+      "line",
+      """
+        (select coalesce(sum(cents), 0) from refund where line_id = line.id) = case
+          when (select status from plugin where id = line.plugin_id) = 'canceled' then share_cents
+          when (select refunded_at from purchase where id = line.purchase_id) is null then 0
+          else share_cents - (
+            select coalesce(sum(cents), 0) from credit
+            where line_id = line.id
+              and (select refunded_at from purchase where id = credit.purchase_id) is null)
+        end
+        """,
+    ),
+    db_rules.drop("refunds_are_exact"),
+    db_rules.on_insert(
+      "credited_line_counts",
+      "credit",
+      """
+        exists (
+          select 1 from line
+          where id = new.line_id and purchase_id < new.purchase_id
+            and (select customer_id from purchase where id = line.purchase_id)
+              = (select customer_id from purchase where id = new.purchase_id)
+            and (select refunded_at from purchase where id = line.purchase_id) is null
+            and (select status from plugin where id = line.plugin_id) <> 'canceled'
+            and (
+              select id from line covering
+              where purchase_id = new.purchase_id and plugin_id = line.plugin_id) is not null)
+        """,
+    ),
+    db_rules.drop("credit_is_from_a_line_that_counts"),
   ]
 }

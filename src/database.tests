@@ -31,19 +31,28 @@ test "the database refuses a write that breaks a rule about money" {
   with_server(() => {
     complete_a_bundle()
     expect is_refused_by(
-      "no_cent_is_credited_twice",
+      "each_cent_is_credited_once",
       """
-        with credited as (insert into credit values (1, 1, 1))
-        update purchase set credit_cents = 1 where id = 1
+        with sold as (
+          insert into purchase (id, customer_id, seller_id, reference, paid_cents, credit_cents)
+          values (99, 2, 1, 'by hand', 0, 1)
+        ), covered as (insert into line (purchase_id, plugin_id, share_cents) values (99, 1, 0))
+        insert into credit values (99, 1, 1)
         """,
     )
     expect is_refused_by("credits_add_up", "insert into credit values (2, 3, 1)")
     expect is_refused_by("shares_add_up", "update purchase set paid_cents = 1 where id = 1")
     expect is_refused_by("line_is_final", "update line set share_cents = share_cents")
-    expect is_refused_by("refunds_are_exact", "insert into refund (line_id, cents) values (3, 1)")
-    expect is_refused_by("refunds_are_exact", "update plugin set status = 'canceled' where id = 2")
     expect is_refused_by(
-      "refunds_are_exact",
+      "refunds_are_what_is_due",
+      "insert into refund (line_id, cents) values (3, 1)",
+    )
+    expect is_refused_by(
+      "refunds_are_what_is_due",
+      "update plugin set status = 'canceled' where id = 2",
+    )
+    expect is_refused_by(
+      "refunds_are_what_is_due",
       "update purchase set refunded_at = now() where id = 2",
     )
     expect is_refused_by("promise_ends_once", "update plugin set status = 'promised' where id = 1")
@@ -76,7 +85,7 @@ fn takes_credit(purchase_id: Int, plugin_id: Int, line_id: Int) -> Bool {
       )
       insert into credit values ({purchase_id}, {line_id}, 100)
       """) catch e {
-      expect "{e.detail()}".contains("credit_is_from_a_line_that_counts")
+      expect "{e.detail()}".contains("credited_line_counts")
       return false
     }
   }
@@ -90,6 +99,16 @@ test "the database takes credit only from the customer's own earlier line, for a
     expect not takes_credit(99, 1, 5)  // It's Bo's.
     expect not takes_credit(0, 1, 6)   // It's later.
     expect not takes_credit(99, 1, 4)  // It's for Room.
+    expect is_refused_by(
+      "credited_line_counts",
+      """
+        with returned as (update purchase set refunded_at = now() where id = 5), sold as (
+          insert into purchase (id, customer_id, seller_id, reference, paid_cents, credit_cents)
+          values (99, 2, 1, 'by hand', 0, 100)
+        ), covered as (insert into line (purchase_id, plugin_id, share_cents) values (99, 1, 0))
+        insert into credit values (99, 6, 100)
+        """,
+    )
 
     _ = scenes.cancel_title(2)
     expect not takes_credit(99, 2, 3)

@@ -12,15 +12,18 @@ import ./titles
 
 // ## Lines
 
+// A credit's purchase is looked up, and not joined. Until Postgres has statistics for these tables,
+// it can plan that join to read every purchase for each line.
 fn all_lines() -> sql.Rows<Line> {
   """
     select line.id, line.purchase_id, purchase.customer_id, line.plugin_id, plugin.status,
       line.share_cents, purchase.refunded_at is not null as is_purchase_refunded,
       (select coalesce(sum(cents), 0) from {access.all_refunds()} where line_id = line.id)::bigint
         as refunded_cents,
-      (select coalesce(sum(credit.cents), 0)
-        from {access.all_credits()} join {access.all_purchases()} later on later.id = credit.purchase_id
-        where credit.line_id = line.id and later.refunded_at is null)::bigint
+      (select coalesce(sum(cents), 0) from {access.all_credits()}
+        where line_id = line.id and (
+          select refunded_at from {access.all_purchases()} later where later.id = credit.purchase_id
+        ) is null)::bigint
         as credited_cents
     from {access.all_lines()}
     join {access.all_purchases()} on purchase.id = line.purchase_id
@@ -28,12 +31,23 @@ fn all_lines() -> sql.Rows<Line> {
     """
 }
 
+// One checkout can add thousands of credits to a small table, and Postgres takes a while to notice.
+// Meanwhile it may scan them all for each line, or compile even a sale's query. This turns both off
+// until the transaction ends.
+fn steady_plans(edit tx: Tx) {
+  _ = tx.one<Text>(
+    "select set_config('enable_seqscan', 'off', true) || set_config('jit', 'off', true)"
+  )
+}
+
 pub fn lines_of_purchase(edit tx: Tx, purchase_id: Int) -> List<Line> {
+  steady_plans(edit tx)
   tx.all<Line>("select * from {all_lines()} where purchase_id = {purchase_id} order by id")
 }
 
 // The purchase's own lines, and those that it took credit from.
 pub fn lines_paying_for(edit tx: Tx, purchase_id: Int) -> List<Line> {
+  steady_plans(edit tx)
   tx.all<Line>("""
     select * from {all_lines()}
     where id in (
@@ -45,6 +59,7 @@ pub fn lines_paying_for(edit tx: Tx, purchase_id: Int) -> List<Line> {
 
 // Oldest first.
 pub fn lines_of_customer(edit tx: Tx, customer_id: Int) -> List<Line> {
+  steady_plans(edit tx)
   tx.all<Line>("select * from {all_lines()} where customer_id = {customer_id} order by id")
 }
 
@@ -59,6 +74,7 @@ fn unrefunded_lines(customer_id: Int) -> sql.Rows<Lines> {
 // The oldest and the newest unrefunded line for each of a customer's plugins. Those show what they
 // have, and whether more than one purchase covers it, however long their history is.
 pub fn lines_covering(edit tx: Tx, customer_id: Int) -> List<Line> {
+  steady_plans(edit tx)
   tx.all<Line>("""
     select * from {all_lines()}
     where id = any(array(
@@ -72,6 +88,8 @@ pub fn lines_covering(edit tx: Tx, customer_id: Int) -> List<Line> {
 // `lines_covering`, oldest first. A quote that takes credit from no more than `most` comes to the
 // same amounts from these as from the whole history.
 pub fn lines_toward(edit tx: Tx, customer_id: Int, plugin_ids: [Int], most: Int) -> List<Line> {
+  steady_plans(edit tx)
+
   // The ids are sorted first, so that no line's credits are added up once there are enough.
   var found = tx.all<Line>("""
     select whole.*
