@@ -76,6 +76,10 @@ fn main() {
   // Canceling a popular title takes seconds, and conflicts with every sale. It can only finish if
   // sales wait that long for it.
   opened.max_write_pause = 15s
+
+  // Once sales have waited for a large checkout, they won't wait again until four times as long has
+  // passed. Its refund conflicts with them until then, and mustn't run out of tries first.
+  opened.max_attempts = 1_000
   opened.migrate<database.Migrations>()
 
   // Up to four cores serve requests. They share what's created above, and the database's

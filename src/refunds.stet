@@ -11,7 +11,10 @@ import ./lines { Repayment }
 import ./purchases { Purchase }
 
 pub fn add_routes(edit router: http.Router<Text>) {
-  router.change("POST /purchases/:id/refund", refund_purchase)
+  // A large completion's refund needs other sales to wait, and it can be a minute before they will.
+  router.with(http.Options { time_limit: 2m }, group => {
+    group.change("POST /purchases/:id/refund", refund_purchase)
+  })
 }
 
 data Unwound is Json {

@@ -1,12 +1,10 @@
 #!/usr/bin/env python3
 """Refunds the largest checkout at once, for a customer with 99,800 lines, while other sales arrive."""
-import threading
 import time
-from concurrent.futures import ThreadPoolExecutor
 
-from server import add_plugin, add_reseller, call, ok, running, sale, timed
+from server import add_plugin, add_reseller, call, ok, other_sales, running, sale, timed
 
-with running(), ThreadPoolExecutor(2) as pool:
+with running():
     ids = [add_plugin(f"{n}", 100) for n in range(500)]
     bundle = ok("POST", "/bundles", dict(name="All", price_cents=100_000, plugin_ids=ids))["id"]
     ann = ok("POST", "/accounts", dict(email="ann@example.com", role="customer"))
@@ -17,17 +15,7 @@ with running(), ThreadPoolExecutor(2) as pool:
         for shop in shops for n in range(20)
     ]
 
-    is_done = threading.Event()
-
-    def keep_selling(name):
-        statuses = []
-        while not is_done.wait(0.05):
-            buyer = f"{name}{len(statuses)}"
-            statuses.append(call("POST", "/purchases", sale(f"{buyer}@example.com", buyer, ids[:1], 100))[0])
-        return statuses
-
-    stores = [pool.submit(keep_selling, name) for name in "ab"]
-    try:
+    with other_sales(ids[0]):
         start = time.monotonic()
         assert call("POST", completions, dict(bundle_id=bundle, reference="all", paid_cents=200))[1]["code"] == "too_many_lines"
         assert time.monotonic() - start < 5
@@ -43,6 +31,3 @@ with running(), ThreadPoolExecutor(2) as pool:
             assert call("POST", f"/purchases/{purchase}/refund", token=shop)[0] == 200
         unwound = timed("POST", f"/purchases/{second['id']}/refund")
         assert [refund["cents"] for refund in unwound["refunds"]] == [1] * 10_000
-    finally:
-        is_done.set()
-    assert {status for store in stores for status in store.result()} == {201}

@@ -3,9 +3,11 @@ import contextlib
 import json
 import os
 import subprocess
+import threading
 import time
 import urllib.error
 import urllib.request
+from concurrent.futures import ThreadPoolExecutor
 
 TOKEN = "a-developer-token-for-scripts"
 PORT = int(os.environ["PORT"])
@@ -51,6 +53,27 @@ def add_reseller(email):
 
 def sale(email, reference, plugin_ids, paid_cents):
     return dict(customer_email=email, reference=reference, plugin_ids=plugin_ids, paid_cents=paid_cents)
+
+
+@contextlib.contextmanager
+def other_sales(plugin_id):
+    """Has two stores keep selling to new customers, and checks that every sale is accepted."""
+    is_done = threading.Event()
+
+    def keep_selling(store):
+        sold = 0
+        while not is_done.wait(0.05):
+            sold += 1
+            ok("POST", "/purchases", sale(f"{store}{sold}@example.com", f"{store}{sold}", [plugin_id], 100))
+
+    with ThreadPoolExecutor(2) as pool:
+        stores = [pool.submit(keep_selling, store) for store in "ab"]
+        try:
+            yield
+        finally:
+            is_done.set()
+    for store in stores:
+        store.result()
 
 
 @contextlib.contextmanager
