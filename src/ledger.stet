@@ -106,11 +106,13 @@ pub fn lines_toward(edit tx: Tx, customer_id: Int, plugin_ids: [Int], most: Int)
   found
 }
 
+pub const batch_size = 50_000
+
 // A title can have more lines than fit in a request's memory, so this returns just the next batch.
 pub fn lines_of_plugin(edit tx: Tx, _: Developer, plugin_id: Int, after_id: Int) -> List<Line> {
   tx.all<Line>("""
     select * from {all_lines()} where plugin_id = {plugin_id} and id > {after_id}
-    order by id limit 50000
+    order by id limit {batch_size}
     """)
 }
 

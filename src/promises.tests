@@ -1,6 +1,8 @@
 import keys
 import tasks
+import server/db
 import server/scenarios
+import server/test_db
 import ./scenes {
   add_bundle, add_customer, add_plugin, add_reseller, cancel_title, column, developer, is_conflict,
   library, refund, sell, test_keys, undelivered, with_server,
@@ -113,5 +115,34 @@ test "a sale that's reported during or after a cancellation gets its share back 
     late = sell(developer(), "bo@example.com", "late", [echo, tape], 12_000)
     expect column(late, "lines", "refunded_cents") == [0, 4_000]
     expect column(developer().get("/refunds"), "items", "cents") == [4_000, 4_000, 4_000]
+  })
+}
+
+test "a canceled title refunds every line, even if one batch can't hold them" {
+  set_time_limit(5m)
+  with_server(() => {
+    tape = add_plugin("Tape", 10_000, :promised)
+
+    // A batch's worth are written directly, since sending each would take minutes.
+    with db.Pool = db.new_pool(), db.Db = test_db.of_scene() {
+      _ = db.execute("""
+        with buyers as (
+          insert into account (role, email)
+          select 'customer', n || '@example.com' from generate_series(1, {ledger.batch_size}) n
+          returning id, email
+        ), sold as (
+          insert into purchase (customer_id, seller_id, reference, paid_cents)
+          select id, 1, email, 100 from buyers returning id
+        )
+        insert into line (purchase_id, plugin_id, share_cents) select id, {tape}, 100 from sold
+        """)
+    }
+
+    newest = sell(developer(), "ann@example.com", "newest", [tape], 100).int_at("id")
+    canceled = cancel_title(tape)
+    expect canceled.status() == 200
+    expect canceled.int_at("refunded_lines") == ledger.batch_size + 1
+    expect canceled.int_at("refunded_cents") == 100 * (ledger.batch_size + 1)
+    expect column(developer().get("/refunds?purchase_id={newest}"), "items", "cents") == [100]
   })
 }
