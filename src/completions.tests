@@ -5,7 +5,8 @@ import server/scenarios { Reply }
 import server/test_db
 import ./scenes {
   Person, add_bundle, add_customer, add_plugin, add_reseller, ask_price, cancel_title, refund,
-  undelivered, check_out, library, column, developer, is_conflict, sell, test_keys, with_server,
+  undelivered, check_out, check_out_titles, library, column, developer, is_conflict, sell,
+  test_keys, with_server,
 }
 
 with scenarios
@@ -166,21 +167,6 @@ test "a refund and a checkout at once don't both get the same cents" {
 }
 
 // ## Checkouts that name their titles
-
-fn check_out_titles(
-  customer: Person,
-  bundle_id: Int,
-  plugin_ids: List<Int>,
-  paid_cents: Int,
-  reference: Str = "named",
-) -> Reply {
-  body = json.object()
-    .put("bundle_id", bundle_id)
-    .put("reference", reference)
-    .put("plugin_ids", plugin_ids)
-    .put("paid_cents", paid_cents)
-  developer().post("/customers/{customer.id}/completions", body.finish())
-}
 
 fn set_titles(bundle_id: Int, plugin_ids: List<Int>) -> Reply {
   developer().patch("/bundles/{bundle_id}", json.object().put("plugin_ids", plugin_ids).finish())

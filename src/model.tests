@@ -457,3 +457,15 @@ test "they agree when a reseller's sale is credited, and then refunded and paid 
     :pay(1, :direct),
   ]))
 }
+
+test "they agree when a title's spent lines come before several that have value" {
+  with_server(() => play([
+    :buy_one(0, 0, 5, :shop),
+    :buy_one(0, 0, 5, :shop),
+    :complete(0, 0),
+    :buy_one(0, 0, 2, :rival),
+    :buy_one(0, 0, 2, :rival),
+    :buy_one(0, 0, 2, :direct),
+    :complete(0, 1),
+  ]))
+}

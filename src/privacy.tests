@@ -27,6 +27,7 @@ fn level_counters() {
 fn probe(shop: Person, email: Str, plugin_ids: List<Int>) {
   for paid in [0, 9_000] {
     id = sell(shop.client, email, "{email} {paid}", plugin_ids, paid).int_at("id")
+    expect shop.client.post("/purchases/{id}/refund", `{"cents": 500}`).status() == 400
     expect refund(shop.client, id).status() == 200
   }
 
@@ -63,7 +64,14 @@ test "a reseller can't tell whether an address is a customer, or what it has bou
       for id in 4..8 { _ = client.post("/customers/{id}/completions", guess) }
     }
 
-    worlds.also_get(["/purchases?limit=1", "/refunds?limit=1"])
+    // Some of these rows exist in only one world.
+    for id in 1..6 {
+      for path in ["/purchases/{id}/refund", "/refunds/{id}/paid", "/accounts/{id + 3}/token"] {
+        _ = (shop.client.post(path, `{"cents": 500}`), shop.client.post("{path}?cents=500", ""))
+      }
+    }
+
+    worlds.also_get(["/purchases?limit=1", "/refunds?limit=1", "/purchases?customer_id="])
     worlds.also_get(List.filled_by(8, id => "/purchases?customer_id={id}"))
   })
 }

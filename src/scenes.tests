@@ -100,3 +100,18 @@ pub fn check_out(customer: Person, bundle_id: Int, reference: Str, paid_cents: I
     .put("paid_cents", paid_cents)
   developer().post("/customers/{customer.id}/completions", body.finish())
 }
+
+pub fn check_out_titles(
+  customer: Person,
+  bundle_id: Int,
+  plugin_ids: List<Int>,
+  paid_cents: Int,
+  reference: Str = "named",
+) -> Reply {
+  body = json.object()
+    .put("bundle_id", bundle_id)
+    .put("reference", reference)
+    .put("plugin_ids", plugin_ids)
+    .put("paid_cents", paid_cents)
+  developer().post("/customers/{customer.id}/completions", body.finish())
+}

@@ -25,6 +25,9 @@ with running():
     newest = report(rival, "newest", ids[:21], 21)
     expect_conflict("too_many_lines", paid_cents=9_999)
 
+    # A reseller can't tell her from a customer who doesn't exist.
+    assert call("GET", quote, token=shop) == call("GET", f"/customers/999/quotes/{bundle}", token=shop)
+
     # It comes after nothing_missing, and before bundle_changed and price_changed.
     last_title = report(rival, "last title", ids[499:], 1)
     expect_conflict("nothing_missing", paid_cents=9_998)
