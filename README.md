@@ -1,6 +1,6 @@
 # Complete Your Bundle
 
-A plugin seller's HTTP service, on Postgres. It credits earlier purchases toward bundles, tracks promised plugins until they're released or canceled, and works out refunds. It moves no money itself: the developer's store and the resellers report their sales, and are told what to refund. NOTES.md has the rules in detail, and the open questions.
+A plugin seller's HTTP service, on Postgres. It credits earlier purchases toward bundles, tracks promised plugins until they're released or canceled, and works out refunds. It moves no money itself: the developer's store and the resellers report their sales, and are told what to refund. NOTES.md has the rules in detail.
 
 ## Running it
 Postgres 14 or later has to be installed.
@@ -45,7 +45,7 @@ Every route but `GET /healthz` takes a bearer token. Amounts are whole cents, in
 | `GET /purchases/:id` | The same | One purchase, with each line's state, share and value left |
 | `GET /customers/:id/plugins` | That customer, developer | The plugins that they have, or are promised |
 | `GET /customers/:id/quotes/:bundle_id` | That customer, developer | The price to complete a bundle, and the lines that count toward it |
-| `POST /customers/:id/completions` | Developer | Sells the bundle at that price: `bundle_id`, `reference`, `paid_cents` |
+| `POST /customers/:id/completions` | Developer | Sells the bundle at that price: `bundle_id`, `reference`, `paid_cents`, and optionally `plugin_ids`, the titles in the quote's `shares` |
 | `POST /purchases/:id/refund` | Its seller, developer | Refunds a whole purchase |
 | `POST /plugins/:id/release` | Developer | Fulfills the title's promised lines |
 | `POST /plugins/:id/cancel` | Developer | Refunds the title's share of every sale |
@@ -53,7 +53,9 @@ Every route but `GET /healthz` takes a bearer token. Amounts are whole cents, in
 | `GET /refunds?is_paid=&purchase_id=` | Any | The refunds of the purchases that the caller can see |
 | `POST /refunds/:id/paid` | Its seller, developer | Records that the money has been sent back |
 
-A list has up to 100 `items`, and a `next` to pass as `after`. A write may be sent again under the same `Idempotency-Key` header. A refusal has an `error`, and often a `code`, such as `price_changed`, `nothing_missing`, `reference_taken`, `already_refunded` or `not_promised`.
+A list has up to 100 `items`, or `limit`, and a `next` to pass as `after`. A refusal has an `error`, and often a `code`, such as `price_changed`, `bundle_changed`, `nothing_missing`, `too_many_lines`, `reference_taken`, `already_refunded` or `not_promised`. A query parameter that's unknown or empty gets 400, with its name in `field`. A write that lists no fields above takes no body, or `{}`.
+
+**A store should send each write with an `Idempotency-Key` header.** When many clients write at once, a few may get 503. Send such a write again under the same key, and it's done only once. The exception is a request for a token, which issues a new one each time.
 
 ## How sure it is
 The numbers are those of the rules in NOTES.md.
@@ -68,6 +70,10 @@ These hold for every input, of the functions that work out amounts from plain li
 - What's refunded for a canceled title comes to exactly its share (4). A refunded purchase returns each other share, less what's paying for a bundle. No line returns more than its share (5). Each repayment names its line, purchase and plugin.
 - Canceling refunds the sum of the lines' shares, less their earlier refunds (6). That the undelivered report's SQL shows this sum is only tested.
 
+Of the routes' own code, these are proved. They say what a checkout passes on to be saved, and that a good one is accepted is only tested.
+- A checkout that names its titles adds lines for exactly those, or adds none (8).
+- No quote or checkout takes cents from more than 10,000 lines, and no checkout or refund calls the function that loads a whole history (9).
+
 Of who sees what (7), two things are proved:
 - Every route, including any that's added later, takes only the developer's role, unless it's `GET /healthz` or one of the 13 that src/main.stet lists, which take a signed-in caller. That a token gets the right role, that a customer can't use the three of those that write, and what the 13 show to whom, is only tested.
 - The record that shows a reseller a purchase or a refund is the same whatever the customer's id is. That each route makes it for the real caller is only tested.
@@ -81,8 +87,10 @@ The database refuses any commit that would break one of these:
 The proofs take it that a line's credits and refunds fit in its share, and that's checked as each line is loaded.
 
 ### Only tested
-- **Amounts, from request to reply.** Generated histories of sales by three sellers, completions, refunds, payouts, releases, cancellations and changes to prices and bundles are compared with a model that follows each cent, and takes only ids from the server. After each step it checks every receipt, each caller's lists, the bundles and the undelivered report. Another test searches for a request that gets a 500.
+- **Amounts, from request to reply.** Generated histories of sales by three sellers, completions, refunds, payouts, releases, cancellations and changes to prices and bundles are compared with a model that follows each cent, and takes only ids from the server. After each step it checks every receipt, each caller's lists, the bundles and the undelivered report. At each completion it also checks that the few lines that a checkout loads give the same answer as all of them, at small limits. Another test searches for a request that gets a 500.
 - **Which sales are one customer's.** Each letter of most alphabets is tried in an address, in capitals and with its accent apart.
+- **What's refused (10).** Two tests find every route by themselves, send it bodies and query parameters that it doesn't take, and check that no row changes. Another does that for each wrong list of a small bundle's titles.
+- **Large checkouts and cancellations (4, 9).** Scripts check out with 10,001 lines of credit and with 10,000, and refund that for a customer with 99,800 while other sales arrive. slow/slow_checkout.py refunds one after a slow checkout. A test cancels a title with one more line than a batch holds.
 - **Who can reach what.** A test finds every route by itself, and tries it as another customer, another reseller and with a forged token.
 - **What a reseller or another customer can work out.** Two scenes compare their replies from every route, byte for byte, as the purchases made elsewhere differ. They leave out what NOTES.md allows: how much of a reseller's own sale was credited, and the gaps in ids. A script checks that a reseller's refund isn't slowed by what was bought elsewhere. Nothing checks how long other replies take.
 - **Races, crashes and retries.** The scripts in test/ also run the built server at its limits and as two copies, and slow/popular_title.py cancels a title with 100,000 sales, which takes about 8 seconds. slow/million_sales.py uses the routes that read sales with a million of them.
