@@ -53,7 +53,7 @@ Every route but `GET /healthz` takes a bearer token. Amounts are whole cents, in
 | `GET /refunds?is_paid=&purchase_id=` | Any | The refunds of the purchases that the caller can see |
 | `POST /refunds/:id/paid` | Its seller, developer | Records that the money has been sent back |
 
-A list has up to 100 `items`, or `limit`, and a `next` to pass as `after`. A refusal has an `error`, and often a `code`, such as `price_changed`, `bundle_changed`, `nothing_missing`, `too_many_lines`, `reference_taken`, `already_refunded` or `not_promised`. A query parameter that's unknown or empty gets 400, with its name in `field`. A write that lists no fields above takes no body, or `{}`.
+A list has up to 100 `items`, or `limit`, and a `next` to pass as `after`. A refusal has an `error`, and often a `code`, such as `price_changed`, `bundle_changed`, `nothing_missing`, `too_many_lines`, `reference_taken`, `already_refunded` or `not_promised`. A query parameter that's unknown or empty gets 400, with its name in `field`. Refund, paid, release, cancel and token take no body, and any but `{}` gets 400.
 
 **A store should send each write with an `Idempotency-Key` header.** When many clients write at once, a few may get 503. Send such a write again under the same key, and it's done only once. The exception is a request for a token, which issues a new one each time.
 
@@ -70,7 +70,7 @@ These hold for every input, of the functions that work out amounts from plain li
 - What's refunded for a canceled title comes to exactly its share (4). A refunded purchase returns each other share, less what's paying for a bundle. No line returns more than its share (5). Each repayment names its line, purchase and plugin.
 - Canceling refunds the sum of the lines' shares, less their earlier refunds (6). That the undelivered report's SQL shows this sum is only tested.
 
-Of the routes' own code, these are proved. They say what a checkout passes on to be saved, and that a good one is accepted is only tested.
+Two things are proved of the handlers, up to what they pass on to be saved. That a good checkout is accepted, and can be refunded, is only tested.
 - A checkout that names its titles adds lines for exactly those, or adds none (8).
 - No quote or checkout takes cents from more than 10,000 lines, and no checkout or refund calls the function that loads a whole history (9).
 
