@@ -1,7 +1,7 @@
 # Notes
 
 ## Rules that must always hold
-1. No cent of an earlier purchase is credited twice.
+1. No cent of an earlier purchase is credited twice. At most one completion holds it at a time, and it's only carried to an upgrade of its holder.
 2. A completion price is never negative, and the price and the credit add up to the bundle's price.
 3. Refunding a purchase removes only the plugins that no other purchase covers.
 4. A canceled title refunds exactly the share assigned to it at the sale.
@@ -11,6 +11,8 @@
 8. A checkout that names its titles buys exactly those, or nothing.
 9. No checkout takes credit from more than 10,000 lines, and one that's accepted can be refunded, also while other sales arrive.
 10. A request that's refused for its body, its query, its titles or its number of lines changes nothing.
+11. If a bundle has every plugin that a customer has, they're quoted its price less all that they've paid and not been refunded, or 0 if that's more than the price.
+12. Once all of a customer's purchases are refunded, in any order, each one's refunds come to exactly what it paid.
 
 ## Other rules
 **Requests**
@@ -33,16 +35,24 @@
 - Every unrefunded line for one of the bundle's titles counts, whoever sold it, even if the title is still promised or was bought twice. The oldest is used first, and what isn't needed stays on the line.
 - A quote reserves nothing, and a checkout is refused unless it pays the price as it is then. So a store should record the completion before it captures the payment.
 - A checkout may send `plugin_ids`: the titles in its quote's `shares`, in any order. If those aren't exactly the bundle's titles now, it gets 409 `bundle_changed`, even for an id that no plugin has. As with a sale's list, one that's empty, null or has an id twice gets 400.
-- A quote or a checkout that would take credit from more than 10,000 lines gets 409 `too_many_lines`. A line that would give no cents isn't counted.
+- A quote or a checkout that would take credit from more than 10,000 lines gets 409 `too_many_lines`. A line that would give no cents isn't counted, and one that gives carried cents is counted once.
 - A checkout's 409s come in this order: `reference_taken`, `nothing_missing`, `too_many_lines`, `bundle_changed`, `price_changed`, and `too_many_lines` for the developer's own count as a seller.
 - There's no quote for a customer who has all of a bundle. So a bundle with no plugins isn't for sale, which is how to withdraw one.
 - A completion covers all of the bundle's titles. Its payment is shared by each title's part of the bundle's price, less the credit from that title. Credited money stays a share of the line that first paid it.
-- Credit doesn't carry from one bundle to the next. So completing a small bundle and then a larger one can cost more than the larger one alone, or than its missing plugins do singly.
+
+**Upgrades**
+- A completion holds the credit that it took. A bundle is an *upgrade* of an unrefunded completion if it now has every title that the completion was sold with, apart from canceled ones. It may be the same bundle, grown.
+- A quote for an upgrade counts the credit that the completion holds, and its checkout moves those cents to the new completion. They can move any number of times, and one checkout may upgrade several completions. Toward any other bundle, held credit counts for nothing.
+- Carried cents stay a share of the line that first paid them, and count as credit from that line's title. They're carried even if that line's purchase has been refunded, but not once its title is canceled.
+- On one line, carried cents go before free ones. The oldest holder gives first, and gives its cents in the order that it took them. What isn't needed stays where it is.
+- The `credits` of a quote or a receipt have one entry for each line, whose `carried_cents` is how much of its `cents` comes from earlier completions. A quote lists a refunded purchase's line only if the bundle could carry some of its cents.
+- A receipt's entry also has `passed_on_cents`: how much of its `cents` was passed on, and later completions still hold. Its `cents` and the receipt's `credit_cents` never change.
+- `value_left_cents` is a line's free cents, and `credited_cents` counts each held cent once. So moving cents changes nothing that a reseller is shown.
 
 **Refunds and cancellations**
-- A purchase is only refunded whole. What's paying for a bundle is held back until that bundle is refunded too.
-- A canceled title's share is refunded once, on the purchase that paid it, even if it was used as credit. The bundle isn't charged again.
-- Refunding a completion frees its credit to be used again. If the earlier purchase has been refunded already, that money is refunded instead.
+- A purchase is only refunded whole. What's paying for a bundle is held back until no completion holds it.
+- A canceled title's share is refunded once, on the purchase that paid it, wherever it's held as credit. The bundle isn't charged again.
+- When a completion is refunded, each cent that it holds goes back to the last unrefunded completion that held it on its way. If there's none, the cent is free on its line again, or is refunded if that line's purchase has been. Cents that it has passed on stay with their holder.
 - A refund belongs to the purchase that took the money, and that purchase's seller pays it.
 - A reseller sees how much of their own sale has been credited, even though that can show what the customer completed, and with how much other credit. A reseller isn't told which plugins a refund removes, since that would show what was bought elsewhere.
 - A reseller isn't shown a `customer_id`, and gets 403 for filtering by one, since it would show whether an address was already a customer. They know a sale by their own `reference`.
