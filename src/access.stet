@@ -173,6 +173,10 @@ pub fn all_refunds() -> sql.Writable<Refunds, sql.Everyone> { Refunds.rows() }
 
 // Each says how much of an earlier line went toward a purchase.
 pub type Credits {}
-Credits is tables.Shared { name = "credit" }
+
+Credits is tables.Shared {
+  name = "credit"
+  fixed = ["purchase_id", "line_id", "cents", "source_id"]
+}
 
 pub fn all_credits() -> sql.Writable<Credits, sql.Everyone> { Credits.rows() }

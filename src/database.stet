@@ -256,5 +256,123 @@ pub Migrations is db.Schema {
         """,
     ),
     db_rules.drop("credit_is_from_a_line_that_counts"),
+
+    // A credit's cents all came the same way, so a completion may have several from one line.
+    // - `source_id` is the credit that they were carried from, or null if they were free.
+    // - `returns_to` is the last unrefunded credit on that way, until this one is refunded itself.
+    // - `held_cents` are those that it hasn't passed on or given back.
+    // The last two follow from the rest, and are kept so that no write has to walk a long chain.
+    // An older build would count a carried cent twice.
+    db_rules.drop("credit_is_final"),
+    db.step(
+      "track_carried_credit",
+      """
+        alter table credit
+          add id bigint, add source_id bigint, add returns_to bigint, add held_cents bigint;
+        create sequence credit_id_seq owned by credit.id;
+        update credit set id = nextval('credit_id_seq'), held_cents = case
+          when (select refunded_at from purchase where id = credit.purchase_id) is null then cents
+          else 0
+        end;
+        alter table credit
+          drop constraint credit_pkey,
+          add primary key (id),
+          alter id set default nextval('credit_id_seq'),
+          alter held_cents set not null,
+          add check (held_cents >= 0);
+        create index credit_held_by_line on credit (line_id) where held_cents > 0;
+        create index credit_by_source on credit (source_id) where source_id is not null;
+        create index credit_by_return on credit (returns_to) where returns_to is not null
+        """,
+    ).block_rollback(),
+    db_rules.on_update(
+      "credit_keeps_its_source",
+      "credit",
+      """
+        (new.id, new.purchase_id, new.line_id, new.cents, new.source_id)
+          is not distinct from (old.id, old.purchase_id, old.line_id, old.cents, old.source_id)
+        """,
+    ),
+
+    // An unrefunded credit's cents are held by it or by later ones. A refunded one has none.
+    db_rules.always(
+      "credit_is_held_or_passed_on",
+      "credit",
+      """
+        held_cents + (select coalesce(sum(cents), 0) from credit later where returns_to = credit.id)
+          = case
+            when (select refunded_at from purchase where id = credit.purchase_id) is null then cents
+            when returns_to is null then 0
+          end
+        """,
+    ),
+
+    // These two say what the rules that they replace did, of the cents that are held.
+    db_rules.always(
+      "each_cent_is_held_once",
+      "line",
+      """
+        share_cents >= (
+          select coalesce(sum(held_cents), 0) from credit where line_id = line.id and held_cents > 0)
+        """,
+    ),
+    db_rules.drop("each_cent_is_credited_once"),
+    db_rules.always(
+      "refunds_are_what_is_not_held",
+      "line",
+      """
+        (select coalesce(sum(cents), 0) from refund where line_id = line.id) = case
+          when (select status from plugin where id = line.plugin_id) = 'canceled' then share_cents
+          when (select refunded_at from purchase where id = line.purchase_id) is null then 0
+          else share_cents - (
+            select coalesce(sum(held_cents), 0) from credit
+            where line_id = line.id and held_cents > 0)
+        end
+        """,
+    ),
+    db_rules.drop("refunds_are_what_is_due"),
+
+    // A refunded purchase's line now counts too, for the cents that are carried.
+    db_rules.on_insert(
+      "credited_cents_count",
+      "credit",
+      """
+        exists (
+          select 1 from line
+          where id = new.line_id and purchase_id < new.purchase_id
+            and (select customer_id from purchase where id = line.purchase_id)
+              = (select customer_id from purchase where id = new.purchase_id)
+            and case
+              when new.source_id is null
+                then (select refunded_at from purchase where id = line.purchase_id) is null
+              else (
+                select line_id = new.line_id and purchase_id < new.purchase_id
+                from credit where id = new.source_id)
+            end
+            and new.returns_to is not distinct from new.source_id
+            and (select status from plugin where id = line.plugin_id) <> 'canceled'
+            and (
+              select id from line covering
+              where purchase_id = new.purchase_id and plugin_id = line.plugin_id) is not null)
+        """,
+    ),
+    db_rules.drop("credited_line_counts"),
+
+    // It's on the purchase, so that each holder's titles are read once, and not for each credit.
+    db_rules.on_insert(
+      "credit_is_carried_to_an_upgrade",
+      "purchase",
+      """
+        new.credit_cents = 0 or not exists (
+          select 1 from line
+          where purchase_id = any(array(
+              select distinct (select purchase_id from credit source where id = credit.source_id)
+              from credit where purchase_id = new.id))
+            and (select status from plugin where id = line.plugin_id) <> 'canceled'
+            and (
+              select id from line covering
+              where purchase_id = new.id and plugin_id = line.plugin_id) is null)
+        """,
+    ),
   ]
 }

@@ -3,6 +3,8 @@ import keys
 import sql
 import server/scenarios
 import server/test_db
+import ./database
+import ./main
 import ./scenes {
   add_bundle, add_customer, add_plugin, check_out, developer, sell, test_keys, with_server,
 }
@@ -31,29 +33,43 @@ test "the database refuses a write that breaks a rule about money" {
   with_server(() => {
     complete_a_bundle()
     expect is_refused_by(
-      "each_cent_is_credited_once",
+      "each_cent_is_held_once",
       """
         with sold as (
           insert into purchase (id, customer_id, seller_id, reference, paid_cents, credit_cents)
           values (99, 2, 1, 'by hand', 0, 1)
         ), covered as (insert into line (purchase_id, plugin_id, share_cents) values (99, 1, 0))
-        insert into credit values (99, 1, 1)
+        insert into credit (purchase_id, line_id, cents, held_cents) values (99, 1, 1, 1)
         """,
     )
-    expect is_refused_by("credits_add_up", "insert into credit values (2, 3, 1)")
+    expect is_refused_by(
+      "credits_add_up",
+      "insert into credit (purchase_id, line_id, cents, held_cents) values (2, 3, 1, 1)",
+    )
     expect is_refused_by("shares_add_up", "update purchase set paid_cents = 1 where id = 1")
     expect is_refused_by("line_is_final", "update line set share_cents = share_cents")
     expect is_refused_by(
-      "refunds_are_what_is_due",
+      "refunds_are_what_is_not_held",
       "insert into refund (line_id, cents) values (3, 1)",
     )
     expect is_refused_by(
-      "refunds_are_what_is_due",
+      "refunds_are_what_is_not_held",
       "update plugin set status = 'canceled' where id = 2",
     )
     expect is_refused_by(
-      "refunds_are_what_is_due",
-      "update purchase set refunded_at = now() where id = 2",
+      "refunds_are_what_is_not_held",
+      """
+        with returned as (update purchase set refunded_at = now() where id = 2)
+        update credit set held_cents = 0
+        """,
+    )
+    expect is_refused_by("credit_is_held_or_passed_on", "update credit set held_cents = 9999")
+    expect is_refused_by(
+      "credit_is_held_or_passed_on",
+      """
+        with returned as (update purchase set refunded_at = now() where id = 2)
+        insert into refund (line_id, cents) values (3, 5000)
+        """,
     )
     expect is_refused_by("promise_ends_once", "update plugin set status = 'promised' where id = 1")
 
@@ -83,9 +99,10 @@ fn takes_credit(purchase_id: Int, plugin_id: Int, line_id: Int) -> Bool {
       ), covered as (
         insert into line (purchase_id, plugin_id, share_cents) values ({purchase_id}, {plugin_id}, 0)
       )
-      insert into credit values ({purchase_id}, {line_id}, 100)
+      insert into credit (purchase_id, line_id, cents, held_cents)
+      values ({purchase_id}, {line_id}, 100, 100)
       """) catch e {
-      expect "{e.detail()}".contains("credited_line_counts")
+      expect "{e.detail()}".contains("credited_cents_count")
       return false
     }
   }
@@ -100,13 +117,13 @@ test "the database takes credit only from the customer's own earlier line, for a
     expect not takes_credit(0, 1, 6)   // It's later.
     expect not takes_credit(99, 1, 4)  // It's for Room.
     expect is_refused_by(
-      "credited_line_counts",
+      "credited_cents_count",
       """
         with returned as (update purchase set refunded_at = now() where id = 5), sold as (
           insert into purchase (id, customer_id, seller_id, reference, paid_cents, credit_cents)
           values (99, 2, 1, 'by hand', 0, 100)
         ), covered as (insert into line (purchase_id, plugin_id, share_cents) values (99, 1, 0))
-        insert into credit values (99, 6, 100)
+        insert into credit (purchase_id, line_id, cents, held_cents) values (99, 6, 100, 100)
         """,
     )
 
@@ -116,10 +133,56 @@ test "the database takes credit only from the customer's own earlier line, for a
   })
 }
 
+// Writes a completion for Ann that covers these plugins, and carries $1 of line 1 from credit 1.
+// Its row may say otherwise, and `taken` is what credit 1 gives up.
+fn carry(
+  plugin_ids: List<Int> = [1, 2],
+  line_id: Int = 1,
+  source_id: Int? = 1,
+  taken: Int = 100,
+) -> Sql {
+  """
+    with sold as (
+      insert into purchase (id, customer_id, seller_id, reference, paid_cents, credit_cents)
+      values (99, 2, 1, 'by hand', 0, 100)
+    ), covered as (
+      insert into line (purchase_id, plugin_id, share_cents)
+      select 99, unnest({plugin_ids}::bigint[]), 0
+    ), moved as (update credit set held_cents = held_cents - {taken})
+    insert into credit (purchase_id, line_id, cents, held_cents, source_id, returns_to)
+    values (99, {line_id}, 100, 100, {source_id}, 1)
+    """
+}
+
+test "the database lets cents be carried only from their holder, to an upgrade of it" {
+  with_server(() => {
+    add_other_lines()
+    expect is_refused_by("credit_is_carried_to_an_upgrade", carry(plugin_ids: [1, 3]))
+    expect is_refused_by("credited_cents_count", carry(line_id: 6))
+    expect is_refused_by("credited_cents_count", carry(source_id: 77))
+    expect is_refused_by("credited_cents_count", carry(source_id: none))
+    expect is_refused_by("credit_is_held_or_passed_on", carry(taken: 101))
+    expect is_refused_by("credit_is_held_or_passed_on", carry(taken: 0))
+
+    // The line's purchase may be refunded, and a canceled title isn't needed.
+    _ = (scenes.refund(developer(), 1), scenes.cancel_title(2))
+    expect not is_refused_by("", carry(plugin_ids: [1]))
+    expect developer().get("/purchases/2").int_at("credits.0.passed_on_cents") == 100
+    expect developer().get("/purchases/99").int_at("credits.0.carried_cents") == 100
+
+    expect scenes.refund(developer(), 99).int_at("refunded_cents") == 0
+    expect developer().get("/purchases/2").int_at("credits.0.passed_on_cents") == 0
+    expect scenes.refund(developer(), 2).int_at("refunded_cents") == 10_000
+  })
+}
+
 test "the database refuses to rewrite what has been recorded" {
   with_server(() => {
     add_other_lines()
-    expect is_refused_by("credit_is_final", "update credit set line_id = line_id")
+    expect is_refused_by("credit_keeps_its_source", "update credit set id = 9")
+    expect is_refused_by("credit_keeps_its_source", "update credit set line_id = 6")
+    expect is_refused_by("credits_add_up", "update credit set purchase_id = 5")
+    expect is_refused_by("credit_keeps_its_source", "update credit set source_id = id")
     expect is_refused_by(
       "credit_is_kept",
       "with gone as (delete from credit returning *) insert into credit select * from gone",
@@ -138,5 +201,39 @@ test "the database refuses to rewrite what has been recorded" {
         insert into refund (line_id, cents) select * from paid
         """,
     )
+  })
+}
+
+// Ann paid $100 for Echo. Purchases 2 and 3 each took $60 of it toward Echo and Tape, for $10 more,
+// and the first of those was refunded.
+fn with_older_completions(scene: fn()) {
+  older = database.Migrations.steps[..33]  // Those before credit could be carried.
+  rows: Sql = """
+    with ann as (insert into account (role, email) values ('customer', 'ann@example.com')),
+      titles as (
+        insert into plugin (name, price_cents, status)
+        values ('Echo', 10000, 'released'), ('Tape', 10000, 'released')),
+      sold as (
+        insert into purchase (customer_id, seller_id, reference, paid_cents, credit_cents, refunded_at)
+        values (2, 1, '1', 10000, 0, null), (2, 1, '2', 1000, 6000, now()), (2, 1, '3', 1000, 6000, null)),
+      covered as (
+        insert into line (purchase_id, plugin_id, share_cents)
+        values (1, 1, 10000), (2, 1, 0), (2, 2, 1000), (3, 1, 0), (3, 2, 1000)),
+      returned as (insert into refund (line_id, cents) values (3, 1000))
+    insert into credit (purchase_id, line_id, cents) values (2, 1, 6000), (3, 1, 6000)
+    """
+  test_db.run(main.main, older, inserts: [rows], scene)
+}
+
+test "completions from before credit was carried keep their amounts" {
+  with_older_completions(() => {
+    expect developer().get("/purchases/1").int_at("lines.0.credited_cents") == 6_000
+    for id in [2, 3] {
+      expect developer().get("/purchases/{id}").json_at("credits")
+        == `[{"line_id":1,"purchase_id":1,"plugin_id":1,"cents":6000,"carried_cents":0,"passed_on_cents":0}]`
+    }
+
+    expect scenes.refund(developer(), 1).int_at("refunded_cents") == 4_000
+    expect scenes.refund(developer(), 3).int_at("refunded_cents") == 7_000
   })
 }

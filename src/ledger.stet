@@ -12,18 +12,15 @@ import ./titles
 
 // ## Lines
 
-// A credit's purchase is looked up, and not joined. Until Postgres has statistics for these tables,
-// it can plan that join to read every purchase for each line.
+// Only the credits that still hold cents are read, however often those have been carried.
 fn all_lines() -> sql.Rows<Line> {
   """
     select line.id, line.purchase_id, purchase.customer_id, line.plugin_id, plugin.status,
       line.share_cents, purchase.refunded_at is not null as is_purchase_refunded,
       (select coalesce(sum(cents), 0) from {access.all_refunds()} where line_id = line.id)::bigint
         as refunded_cents,
-      (select coalesce(sum(cents), 0) from {access.all_credits()}
-        where line_id = line.id and (
-          select refunded_at from {access.all_purchases()} later where later.id = credit.purchase_id
-        ) is null)::bigint
+      (select coalesce(sum(held_cents), 0) from {access.all_credits()}
+        where line_id = line.id and held_cents > 0)::bigint
         as credited_cents
     from {access.all_lines()}
     join {access.all_purchases()} on purchase.id = line.purchase_id
@@ -151,26 +148,85 @@ pub fn promises(_: Developer) -> sql.Rows<Promise> {
 }
 
 // ## Credits
-// A credit's row is never changed. It stops counting once the purchase that used it is refunded.
+// A credit's row always says what a completion took, and where from. database.stet has its columns.
 
-data NewCredit is Row { purchase_id: Int, line_id: Int, cents: Cents }
+data NewCredit is Row { purchase_id: Int, line_id: Int, cents: Cents, held_cents: Cents }
 
 pub fn add_credits(edit tx: Tx, purchase_id: Int, credits: [pricing.Credit]) {
   used = credits.filter(credit => credit.cents > 0)
   _ = tx.insert_all(
     access.all_credits(),
-    used.map(credit => NewCredit { purchase_id, line_id: credit.line_id, cents: credit.cents }),
+    used.map(credit => {
+      NewCredit {
+        purchase_id,
+        line_id: credit.line_id,
+        cents: credit.cents,
+        held_cents: credit.cents,
+      }
+    }),
   )
 }
 
-// The ids are those of the earlier line.
-pub data UsedCredit is Json, Row { line_id: Int, purchase_id: Int, plugin_id: Int, cents: Cents }
+// Has each of these unrefunded credits hold all of its cents that no later one does.
+fn recount_held(edit tx: Tx, credit_ids: [Int]) {
+  _ = tx.execute("""
+    update {access.all_credits()} set held_cents = cents - (
+      select coalesce(sum(cents), 0) from {access.all_credits()} later where returns_to = credit.id)
+    where id = any({credit_ids})
+    """)
+}
 
+// Each cent that a refunded completion holds goes back to the last unrefunded one that held it, or
+// else to its line. Those that it has passed on stay where they are, and will go back past it.
+pub fn return_credits(edit tx: Tx, purchase_id: Int) {
+  steady_plans(edit tx)
+  earlier_ids = tx.all<Int>("""
+    select distinct returns_to from {access.all_credits()}
+    where purchase_id = {purchase_id} and returns_to is not null
+    """)
+  _ = tx.execute("""
+    update {access.all_credits()}
+    set returns_to = (select returns_to from {access.all_credits()} own where id = credit.returns_to)
+    where returns_to = any(array(
+      select id from {access.all_credits()} own where purchase_id = {purchase_id}))
+    """)
+  _ = tx.execute("""
+    update {access.all_credits()} set held_cents = 0, returns_to = null
+    where purchase_id = {purchase_id}
+    """)
+  recount_held(edit tx, earlier_ids)
+}
+
+// The ids are those of the earlier line.
+pub data UsedCredit is Json, Row {
+  line_id: Int,
+  purchase_id: Int,
+  plugin_id: Int,
+  cents: Cents,
+  carried_cents: Cents,    // How many of those came from earlier completions.
+  passed_on_cents: Cents,  // How many went on to later ones, which still hold them.
+}
+
+// It has one entry for each line. `onward` is the purchase's credits, and all that were carried
+// from them. The `offset` has each step looked up by its index, and not joined.
 pub fn credits_toward(edit tx: Tx, purchase_id: Int) -> List<UsedCredit> {
+  steady_plans(edit tx)
   tx.all<UsedCredit>("""
-    select credit.line_id, line.purchase_id, line.plugin_id, credit.cents
-    from {access.all_credits()} join {access.all_lines()} on line.id = credit.line_id
-    where credit.purchase_id = {purchase_id} order by credit.line_id
+    with recursive onward (id, line_id, cents, carried_cents, passed_on_cents) as (
+      select id, line_id, cents, case when source_id is null then 0 else cents end, 0::bigint
+      from {access.all_credits()} where purchase_id = {purchase_id}
+      union all
+      select later.id, onward.line_id, 0, 0, later.held_cents
+      from onward, lateral (
+        select id, held_cents from {access.all_credits()} where source_id = onward.id offset 0) later)
+    select used.*, earlier.*
+    from (
+      select line_id, sum(cents)::bigint as cents, sum(carried_cents)::bigint as carried_cents,
+        sum(passed_on_cents)::bigint as passed_on_cents
+      from onward group by line_id) used,
+      lateral (
+        select purchase_id, plugin_id from {access.all_lines()} where id = used.line_id limit 1) earlier
+    order by line_id
     """)
 }
 

@@ -104,7 +104,11 @@ pub fn receipt_for(edit tx: Tx, user: User, purchase: Purchase) -> Receipt {
   Receipt {
     purchase: format.Flat(purchase.view_for(user)),
     lines: ledger.lines_of_purchase(edit tx, purchase.id.value).map(line => view_of(line)),
-    credits: ledger.credits_toward(edit tx, purchase.id.value),
+    credits: if purchase.credit_cents > 0 {
+      ledger.credits_toward(edit tx, purchase.id.value)
+    } else {
+      []
+    },
   }
 }
 

@@ -42,8 +42,9 @@ fn refund_purchase(seller: Seller, edit tx: Tx, id: Int) -> Unwound {
   }
 
   tx.must_change("update {sales} set refunded_at = now() where id = {id}")
+  if purchase.credit_cents > 0 { ledger.return_credits(edit tx, id) }
 
-  // If it completed a bundle, this frees its credit, which an earlier refund may have held back.
+  // That may have freed cents which an earlier refund held back.
   refunds = ledger.settle(edit tx, ledger.lines_paying_for(edit tx, id))
   Unwound { refunded_cents: lines.total_of(refunds), refunds, removed_plugin_ids }
 }
