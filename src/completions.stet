@@ -8,10 +8,9 @@ import ./access { Developer, User }
 import ./bundles
 import ./customers { Customer }
 import ./ledger
-import ./lines { Line }
 import ./money { Cents }
 import ./plugins { PluginIds }
-import ./pricing { Credit, Quote }
+import ./pricing { Credit, Quote, Source }
 import ./purchases { NewPurchase, Receipt, Reference }
 import ./titles { Title }
 
@@ -27,7 +26,7 @@ spec fn is_within_limit(credits: [Credit]) -> Bool {
   credits.count(credit => credit.cents > 0) <= 10_000
 }
 
-fn quote_from(history: [Line], bundle_price: Cents, included: [Title]) -> Quote {
+fn quote_from(history: [Source], bundle_price: Cents, included: [Title]) -> Quote {
   claim if succeeds { is_within_limit(result.credits) }
 
   offer = pricing.quote(bundle_price, included, history)
@@ -55,7 +54,7 @@ fn quote_for(
   enough = customer.lines_toward(edit tx, bundle.plugin_ids, max_credited_lines + 1)
   offer = quote_from(enough, bundle.price_cents, included)
   if not lists_every_line { return offer }
-  quote_from(customer.history(edit tx), bundle.price_cents, included)
+  quote_from(customer.history(edit tx, bundle.plugin_ids), bundle.price_cents, included)
 }
 
 // A quote reserves nothing.
@@ -87,7 +86,7 @@ fn complete(developer: Developer, edit tx: Tx, id: Int, new: NewCompletion) -> C
     }
   }
 
-  claim before ledger.add_credits(_, _, credits) { is_within_limit(credits) }
+  claim before ledger.add_credits(_, _, _, taken) { is_within_limit(taken.credits) }
 
   // Nothing bounds a history, and other sales may be waiting.
   claim ledger.lines_of_customer never called
@@ -123,6 +122,6 @@ fn complete(developer: Developer, edit tx: Tx, id: Int, new: NewCompletion) -> C
     credit_cents: offer.bundle_price_cents - offer.price_cents,
   })
 
-  ledger.add_credits(edit tx, purchase.id.value, offer.credits)
+  ledger.add_credits(edit tx, id, purchase.id.value, offer)
   Created(purchases.receipt_for(edit tx, user, purchase))
 }

@@ -65,7 +65,7 @@ test "only its customer and the developer get a quote" {
   })
 }
 
-test "a completion spends its credit, which the next bundle can't have" {
+test "a completion spends its credit, which only an upgrade can have" {
   with_server(() => {
     Shop { ann, echo, tape, room, with_tape, with_room, first } = open_shop()
     receipt = check_out(ann, with_tape, "second", 5_000)
@@ -77,7 +77,7 @@ test "a completion spends its credit, which the next bundle can't have" {
 
     expect ask_price(ann, with_room).int_at("price_cents") == 15_000
     everything = add_bundle("Everything", 22_000, [echo, tape, room])
-    expect ask_price(ann, everything).int_at("price_cents") == 17_000
+    expect ask_price(ann, everything).int_at("price_cents") == 7_000
   })
 }
 

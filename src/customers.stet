@@ -8,6 +8,7 @@ import ./access { User }
 import ./ledger
 import ./lines { Line }
 import ./plugins { Plugin }
+import ./pricing { Source }
 
 pub fn add_routes(edit router: http.Router<Text>) {
   router.query("GET /customers/:id/plugins", show_library)
@@ -23,13 +24,15 @@ pub fn find(edit tx: Tx, user: User, customer_id: Int) -> Customer {
   Customer { id: error.found(id) }
 }
 
-pub fn Customer.history(self, edit tx: Tx) -> List<Line> { ledger.lines_of_customer(edit tx, @id) }
+pub fn Customer.history(self, edit tx: Tx, plugin_ids: [Int]) -> List<Source> {
+  ledger.lines_of_customer(edit tx, @id, plugin_ids)
+}
 
 pub fn Customer.lines_covering(self, edit tx: Tx) -> List<Line> {
   ledger.lines_covering(edit tx, @id)
 }
 
-pub fn Customer.lines_toward(self, edit tx: Tx, plugin_ids: [Int], most: Int) -> List<Line> {
+pub fn Customer.lines_toward(self, edit tx: Tx, plugin_ids: [Int], most: Int) -> List<Source> {
   ledger.lines_toward(edit tx, @id, plugin_ids, most)
 }
 

@@ -7,7 +7,7 @@ import server/row
 import ./access { Developer, Lines, Purchases }
 import ./lines { Line, Repayment }
 import ./money { Cents }
-import ./pricing
+import ./pricing { Source }
 import ./titles
 
 // ## Lines
@@ -54,10 +54,34 @@ pub fn lines_paying_for(edit tx: Tx, purchase_id: Int) -> List<Line> {
     """)
 }
 
-// Oldest first.
-pub fn lines_of_customer(edit tx: Tx, customer_id: Int) -> List<Line> {
+// The customer's completions that a bundle of these plugins is an upgrade of, if they took credit.
+fn upgraded_by(edit tx: Tx, customer_id: Int, plugin_ids: [Int]) -> List<Int> {
+  tx.all<Int>("""
+    select id from {access.all_purchases()}
+    where customer_id = {customer_id} and refunded_at is null and credit_cents > 0 and (
+      select count(*) from {access.all_lines()}
+      where purchase_id = purchase.id and plugin_id <> all({plugin_ids})
+        and (select status from {access.plugins()} where id = line.plugin_id) <> 'canceled') = 0
+    """)
+}
+
+// The holders are a `filter`, so that Postgres can't plan to read all of their credits for each
+// line.
+fn all_sources(upgraded_ids: [Int]) -> sql.Rows<Source> {
+  """
+    select *, (
+      select coalesce(sum(held_cents) filter (where purchase_id = any({upgraded_ids})), 0)
+      from {access.all_credits()} where line_id = whole.id and held_cents > 0)::bigint
+      as carriable_cents
+    from {all_lines()} whole
+    """
+}
+
+// All of them, oldest first, as a bundle of these plugins sees them.
+pub fn lines_of_customer(edit tx: Tx, customer_id: Int, plugin_ids: [Int]) -> List<Source> {
   steady_plans(edit tx)
-  tx.all<Line>("select * from {all_lines()} where customer_id = {customer_id} order by id")
+  sources = all_sources(upgraded_by(edit tx, customer_id, plugin_ids))
+  tx.all<Source>("select * from {sources} where customer_id = {customer_id} order by id")
 }
 
 fn unrefunded_lines(customer_id: Int) -> sql.Rows<Lines> {
@@ -84,22 +108,29 @@ pub fn lines_covering(edit tx: Tx, customer_id: Int) -> List<Line> {
 // The first `most` lines that have cents to give toward a bundle of these plugins, along with
 // `lines_covering`, oldest first. A quote that takes credit from no more than `most` comes to the
 // same amounts from these as from the whole history.
-pub fn lines_toward(edit tx: Tx, customer_id: Int, plugin_ids: [Int], most: Int) -> List<Line> {
+pub fn lines_toward(edit tx: Tx, customer_id: Int, plugin_ids: [Int], most: Int) -> List<Source> {
   steady_plans(edit tx)
+  upgraded_ids = upgraded_by(edit tx, customer_id, plugin_ids)
+  sources = all_sources(upgraded_ids)
 
   // The ids are sorted first, so that no line's credits are added up once there are enough.
-  var found = tx.all<Line>("""
+  var found = tx.all<Source>("""
     select whole.*
     from (
       select id from {unrefunded_lines(customer_id)}
-      where plugin_id = any({plugin_ids}) and share_cents > 0 order by id) oldest,
-      lateral (select * from {all_lines()} where id = oldest.id limit 1) whole
-    where whole.credited_cents < whole.share_cents
+      where plugin_id = any({plugin_ids}) and share_cents > 0
+      union select line_id from {access.all_credits()}
+      where purchase_id = any({upgraded_ids}) and held_cents > 0
+      order by id) oldest,
+      lateral (select * from {sources} where id = oldest.id limit 1) whole
+    where whole.status <> 'canceled'
+      and (whole.carriable_cents > 0 or whole.credited_cents < whole.share_cents)
     order by oldest.id limit {most}
     """)
-  found.append(lines_covering(edit tx, customer_id))
-  found.sort_by(line => line.id)
-  found.dedup_by(line => line.id)
+  covering_ids = lines_covering(edit tx, customer_id).map(line => line.id)
+  found.append(tx.all<Source>("select * from {sources} where id = any({covering_ids})"))
+  found.sort_by(source => source.line.id)
+  found.dedup_by(source => source.line.id)
   found
 }
 
@@ -150,21 +181,49 @@ pub fn promises(_: Developer) -> sql.Rows<Promise> {
 // ## Credits
 // A credit's row always says what a completion took, and where from. database.stet has its columns.
 
-data NewCredit is Row { purchase_id: Int, line_id: Int, cents: Cents, held_cents: Cents }
+data NewCredit is Row {
+  purchase_id: Int,
+  line_id: Int,
+  cents: Cents,
+  held_cents: Cents,
+  source_id: Int?,
+  returns_to: Int?,
+}
 
-pub fn add_credits(edit tx: Tx, purchase_id: Int, credits: [pricing.Credit]) {
-  used = credits.filter(credit => credit.cents > 0)
-  _ = tx.insert_all(
-    access.all_credits(),
-    used.map(credit => {
-      NewCredit {
-        purchase_id,
-        line_id: credit.line_id,
-        cents: credit.cents,
-        held_cents: credit.cents,
+fn new_credit(purchase_id: Int, line_id: Int, cents: Cents, source_id: Int?) -> NewCredit {
+  NewCredit { purchase_id, line_id, cents, held_cents: cents, source_id, returns_to: source_id }
+}
+
+data Holding is Row { id: Int, line_id: Int, held_cents: Cents }
+
+// Moves the cents that a quote counted to the customer's new completion. Each line's credits are
+// added in the order that it gave them, which is the order that they'll be carried on in.
+pub fn add_credits(edit tx: Tx, customer_id: Int, purchase_id: Int, offer: pricing.Quote) {
+  steady_plans(edit tx)
+  used = offer.credits.filter(credit => credit.cents > 0)
+  upgraded_ids = upgraded_by(edit tx, customer_id, offer.shares.map(share => share.plugin_id))
+  carried_from = used.filter(credit => credit.carried_cents > 0).map(credit => credit.line_id)
+  holdings = tx.all<Holding>("""
+    select id, line_id, held_cents from {access.all_credits()}
+    where line_id = any({carried_from}) and held_cents > 0 and purchase_id = any({upgraded_ids})
+    order by purchase_id, id
+    """)
+    .group_by(holding => holding.line_id)
+
+  var added = List<NewCredit>()
+  for credit in used {
+    if holdings.get(credit.line_id) is some(held) {
+      for i, cents in pricing.draw_held(credit.carried_cents, held.map(each => each.held_cents)) {
+        added.push(new_credit(purchase_id, credit.line_id, cents, held[i].id))
       }
-    }),
-  )
+    }
+
+    added.push(new_credit(purchase_id, credit.line_id, credit.cents - credit.carried_cents, none))
+  }
+
+  added.retain(credit => credit.cents > 0)
+  _ = tx.insert_all(access.all_credits(), added)
+  recount_held(edit tx, added.filter_map(credit => credit.source_id))
 }
 
 // Has each of these unrefunded credits hold all of its cents that no later one does.

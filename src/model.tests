@@ -13,14 +13,28 @@ import ./scenes { Person, column, developer, test_keys, with_server }
 with scenarios
 with Keys, keys.KeyChecks = test_keys()
 
-data Cent { purchase: Int, plugin: Int, spent_on: Int? = none, is_returned: Bool = false }
+// A completion took a cent, as the `turn`th of those that it took.
+data Taking { by: Int, turn: Int }
+
+data Cent {
+  purchase: Int,
+  plugin: Int,
+  way: List<Taking> = [],  // How it came to the completion that holds it, which is the last.
+  is_returned: Bool = false,
+}
+
+fn Cent.holder(self) -> Int? { @way.last()?.by }
+
+// What a completion takes from one line.
+data Taken { purchase: Int, plugin: Int, cents: Int, carried: Int }
 
 data Order {
   id: Int,
   customer: Int,
   seller: Int,
   plugins: List<Int>,
-  credit: Int = 0,
+  paid: Int,
+  credits: List<Taken> = [],
   is_refunded: Bool = false,
 }
 
@@ -106,6 +120,15 @@ fn Model.held_for(self, plugin: Int) -> Int {
   @cents.count(cent => cent.plugin == plugin and not cent.is_returned)
 }
 
+fn Model.count_free(self, purchase: Int, plugin: Int) -> Int {
+  @cents.count(cent => {
+    cent.purchase == purchase
+      and cent.plugin == plugin
+      and cent.holder() is none
+      and not cent.is_returned
+  })
+}
+
 fn Model.count_waiting(self, plugin: Int) -> Int {
   @orders.count(order => not order.is_refunded and order.plugins.has(plugin))
 }
@@ -116,9 +139,9 @@ fn Model.return_cents(edit self) -> Int {
   refunded = @orders.filter(order => order.is_refunded).map(order => order.id)
   var returned = Map<(Int, Int), Int>()
   for edit cent in @cents {
-    if cent.spent_on is some(id) and refunded.has(id) { cent.spent_on = none }
+    while cent.holder() is some(id) and refunded.has(id) { _ = cent.way.pop() }
     if cent.is_returned { continue }
-    if @canceled.has(cent.plugin) or (refunded.has(cent.purchase) and cent.spent_on is none) {
+    if @canceled.has(cent.plugin) or (refunded.has(cent.purchase) and cent.holder() is none) {
       cent.is_returned = true
       returned.increment((cent.purchase, cent.plugin))
     }
@@ -141,7 +164,7 @@ fn Model.add(edit self, order: Order, shares: [Int]) {
 
 fn Model.sell(edit self, seller: Person, customer: Person, plugins: List<Int>, paid: Int) {
   id = scenes.sell(seller.client, customer.email, "{@orders.size}", plugins, paid).int_at("id")
-  order = Order { id, customer: customer.id, seller: seller.id, plugins: plugins.sorted() }
+  order = Order { id, customer: customer.id, seller: seller.id, plugins: plugins.sorted(), paid }
   @add(order, deal(paid, @list_prices(order.plugins)))
 }
 
@@ -155,6 +178,66 @@ fn quote_from_few(customer_id: Int, bundle: Bundle, most: Int) -> pricing.Quote?
   }
 }
 
+fn Model.is_upgrade(self, plugins: [Int], completion_id: Int) -> Bool {
+  @orders.any(order => {
+    order.id == completion_id
+      and order.plugins.all(plugin => plugins.has(plugin) or @canceled.has(plugin))
+  })
+}
+
+// Returns where a line's cents are that a bundle of these plugins could use, in the order that it
+// would.
+fn Model.usable(self, order: Order, plugin: Int, plugins: [Int]) -> List<Int> {
+  var carried = List<(Int, Int, Int)>(), free = List<Int>()
+  for i, cent in @cents {
+    if cent.purchase != order.id or cent.plugin != plugin or cent.is_returned { continue }
+    if cent.way.last() is some(taking) {
+      if @is_upgrade(plugins, taking.by) { carried.push((taking.by, taking.turn, i)) }
+    } else {
+      free.push(i)
+    }
+  }
+
+  carried.sorted().map(each => each.2) + free
+}
+
+// Returns the lines that a quote lists, and where the cents are that it takes.
+fn Model.draw(self, customer: Int, bundle: Bundle) -> (List<Taken>, List<Int>) {
+  var listed = List<Taken>(), spent = List<Int>()
+  for order in @orders.filter(order => order.customer == customer) {
+    for plugin in order.plugins.filter(plugin => bundle.plugins.has(plugin)) {
+      usable = @usable(order, plugin, bundle.plugins)
+      if order.is_refunded and usable.is_empty() { continue }
+      used = usable[..min(usable.size, bundle.price - spent.size)]
+      carried = used.count(i => @cents[i].holder() is not none)
+      listed.push(Taken { purchase: order.id, plugin, cents: used.size, carried })
+      spent.extend(used)
+    }
+  }
+
+  (listed, spent)
+}
+
+fn credits_in(reply: Reply) -> List<Taken> {
+  var shown = List<Taken>()
+  for credit in json.parse(reply.body).at("credits").items() {
+    shown.push(Taken {
+      purchase: credit.at("purchase_id").int(),
+      plugin: credit.at("plugin_id").int(),
+      cents: credit.at("cents").int(),
+      carried: credit.at("carried_cents").int(),
+    })
+  }
+
+  shown
+}
+
+// What a customer has paid and not been refunded, going by the server's own list of refunds.
+fn Model.out_of_pocket(self, customer: Person) -> Int {
+  @orders.filter(order => order.customer == customer.id).sum(order => order.paid)
+    - column(customer.client.get("/refunds"), "items", "cents").sum()
+}
+
 fn Model.complete(edit self, customer: Person, bundle_id: Int) {
   Bundle { price, plugins } = copy @bundles[bundle_id]
   offer = scenes.ask_price(customer, bundle_id)
@@ -164,25 +247,30 @@ fn Model.complete(edit self, customer: Person, bundle_id: Int) {
     return
   }
 
-  theirs = @standing(customer.id).map(order => order.id)
-  var spent = List<Int>(), unpaid = deal(price, @list_prices(plugins))
-  for i, cent in @cents {
-    at = plugins.find(cent.plugin) else continue
-    is_free = cent.spent_on is none and not cent.is_returned
-    if is_free and theirs.has(cent.purchase) and spent.size < price {
-      spent.push(i)
-      if unpaid[at] > 0 { unpaid[at] -= 1 }
-    }
+  // Nobody pays more for having bought everything in steps.
+  if @prices.keys().all(plugin => plugins.has(plugin) or not @has(customer.id, plugin)) {
+    expect offer.int_at("price_cents") == max(price - @out_of_pocket(customer), 0)
+  }
+
+  (listed, spent) = @draw(customer.id, @bundles[bundle_id])
+  var unpaid = deal(price, @list_prices(plugins))
+  for i in spent {
+    at = plugins.find(@cents[i].plugin) else panic("it's in the bundle")
+    if unpaid[at] > 0 { unpaid[at] -= 1 }
   }
 
   to_pay = price - spent.size
   shares = deal(to_pay, unpaid)
   expect offer.int_at("price_cents") == to_pay
+  expect credits_in(offer) == listed
+  expect column(offer, "credits", "value_left_cents")
+    == listed.map(line => @count_free(line.purchase, line.plugin))
   expect column(offer, "shares", "cents") == shares
   expect offer.json_at("missing_plugin_ids") == json.encode(missing)
   expect offer.int_at("missing_list_price_cents") == @list_prices(missing).sum()
 
-  drawn_on = Set.of(spent.map(i => (@cents[i].purchase, @cents[i].plugin))).size
+  credits = listed.filter(line => line.cents > 0)
+  drawn_on = credits.size
   for limit in 0..=drawn_on {
     short =
       quote_from_few(customer.id, @bundles[bundle_id], limit + 1) else panic("a title is missing")
@@ -192,9 +280,9 @@ fn Model.complete(edit self, customer: Person, bundle_id: Int) {
   }
 
   id = scenes.check_out(customer, bundle_id, "{@orders.size}", to_pay).int_at("id")
-  for i in spent { @cents[i].spent_on = id }
+  for turn, i in spent { @cents[i].way.push(Taking { by: id, turn }) }
   @add(
-    Order { id, customer: customer.id, seller: developer_id, plugins, credit: spent.size },
+    Order { id, customer: customer.id, seller: developer_id, plugins, paid: to_pay, credits },
     shares,
   )
 }
@@ -286,16 +374,24 @@ fn Model.compare_undelivered(self) {
 fn Model.compare_receipt(self, order: Order) {
   receipt = developer().get("/purchases/{order.id}")
   expect column(receipt, "lines", "plugin_id") == order.plugins
-  expect receipt.int_at("credit_cents") == order.credit
+  expect receipt.int_at("credit_cents") == order.credits.sum(line => line.cents)
+  expect credits_in(receipt) == order.credits
+
+  passed_on = @cents.filter(cent => {
+    cent.way.any(taking => taking.by == order.id) and cent.holder() != some(order.id)
+  })
+
+  expect column(receipt, "credits", "passed_on_cents") == order.credits.map(line => {
+    passed_on.count(cent => cent.purchase == line.purchase and cent.plugin == line.plugin)
+  })
 
   for i, plugin in order.plugins {
     share = @cents.filter(cent => cent.purchase == order.id and cent.plugin == plugin)
     line = "lines.{i}"
     expect receipt.int_at("{line}.share_cents") == share.size
     expect receipt.int_at("{line}.refunded_cents") == share.count(cent => cent.is_returned)
-    expect receipt.int_at("{line}.credited_cents") == share.count(cent => cent.spent_on is not none)
-    expect receipt.int_at("{line}.value_left_cents")
-      == share.count(cent => cent.spent_on is none and not cent.is_returned)
+    expect receipt.int_at("{line}.credited_cents") == share.count(cent => cent.holder() is not none)
+    expect receipt.int_at("{line}.value_left_cents") == @count_free(order.id, plugin)
   }
 }
 
@@ -404,6 +500,10 @@ fn play(steps: [Step]) {
   // Refunding everything else then returns every cent that was paid, and no more.
   for order in model.orders { _ = scenes.refund(developer(), order.id) }
   expect column(developer().get("/refunds"), "items", "cents").sum() == model.cents.size
+  for order in model.orders {
+    returned = developer().get("/refunds?purchase_id={order.id}")
+    expect column(returned, "items", "cents").sum() == order.paid
+  }
 }
 
 // Every history has the same length, since a short one seldom reuses any credit.

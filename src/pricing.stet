@@ -2,17 +2,26 @@
 part proofs/pricing
 
 import json { Json }
+import sql { Row }
 import ./lines { Line }
 import ./money { Cents }
 import ./titles { Share, Title }
+
+// One of a customer's lines, as one bundle sees it.
+pub data Source is Row {
+  line: Line,
+  // How much of it is held by completions that the bundle is an upgrade of.
+  carriable_cents: Cents,
+} where carriable_cents <= line.credited_cents
 
 // An earlier line that counts toward a bundle, and how much of its value the bundle takes.
 pub data Credit is Json {
   line_id: Int,
   purchase_id: Int,
   plugin_id: Int,
-  value_left_cents: Cents,  // Before this credit.
+  value_left_cents: Cents,  // Its free cents, before this credit.
   cents: Cents,
+  carried_cents: Cents,  // How many of those come from earlier completions.
 }
 
 pub data Quote is Json {
@@ -30,25 +39,29 @@ pub fn Quote.is_for(self, plugin_ids: [Int]) -> Bool {
     and plugin_ids.all(id => @shares.any(share => share.plugin_id == id))
 }
 
-// A line counts if it still stands, and is for one of the bundle's titles.
-spec fn counts(line: Line, bundle: [Title]) -> Bool {
-  not line.is_purchase_refunded
-    and line.status != :canceled
-    and any title in bundle { title.id == line.plugin_id }
+// A line counts if it's for one of the bundle's titles, and still stands or has cents to carry.
+spec fn counts(source: Source, bundle: [Title]) -> Bool {
+  (not source.line.is_purchase_refunded or source.carriable_cents > 0)
+    and source.line.status != :canceled
+    and any title in bundle { title.id == source.line.plugin_id }
 }
 
-spec fn is_missing(title: Title, history: [Line]) -> Bool {
-  not (any line in history { lines.covers(line, title.id) })
+spec fn is_missing(title: Title, history: [Source]) -> Bool {
+  not (any source in history { lines.covers(source.line, title.id) })
 }
 
-spec fn uncredited(line: Line) -> Int { line.share_cents - line.credited_cents }
+spec fn free(line: Line) -> Int {
+  if line.is_purchase_refunded { 0 } else { line.share_cents - line.credited_cents }
+}
+
+spec fn usable(source: Source) -> Int { source.carriable_cents + free(source.line) }
 
 // Whether the credit names this line, and says what it had left.
 spec fn is_from(credit: Credit, line: Line) -> Bool {
   credit.line_id == line.id
     and credit.purchase_id == line.purchase_id
     and credit.plugin_id == line.plugin_id
-    and credit.value_left_cents == uncredited(line)
+    and credit.value_left_cents == free(line)
 }
 
 spec fn credit_from(plugin_id: Int, credits: [Credit]) -> Int {
@@ -67,13 +80,13 @@ spec fn are_distinct(parts: [Share]) -> Bool {
 }
 
 // `history` is all of the customer's lines, oldest first. Returns none if they have every title.
-pub fn quote(bundle_price: Cents, bundle: [Title], history: [Line]) -> Quote? {
-  spec counted = history.filter(line => counts(line, bundle))
-  spec value = counted.sum(line => uncredited(line))
+pub fn quote(bundle_price: Cents, bundle: [Title], history: [Source]) -> Quote? {
+  spec counted = history.filter(source => counts(source, bundle))
+  spec value = counted.sum(source => usable(source))
   spec lacking = bundle.filter(title => is_missing(title, history))
 
   claim (result is none) == every title in bundle {
-    any line in history { lines.covers(line, title.id) }
+    any source in history { lines.covers(source.line, title.id) }
   }
 
   claim if result is some(offer) {
@@ -87,19 +100,25 @@ pub fn quote(bundle_price: Cents, bundle: [Title], history: [Line]) -> Quote? {
       and offer.price_cents + offer.credits.sum(credit => credit.cents) == bundle_price
   }
 
-  // Each line is drawn on once, and only for cents that haven't been credited before.
+  // Each line is drawn on once. A cent that's been credited before is only taken from a completion
+  // that this upgrades, and one that's been refunded is never taken.
   claim if result is some(offer) {
     offer.credits.size == counted.size and every i in 0..counted.size {
-      is_from(offer.credits[i], counted[i])
-        and counted[i].credited_cents + offer.credits[i].cents <= counted[i].share_cents
+      (credit, line) = (offer.credits[i], counted[i].line)
+      newly_held = credit.cents - credit.carried_cents
+      is_from(credit, line)
+        and credit.carried_cents <= counted[i].carriable_cents
+        and newly_held >= 0
+        and line.credited_cents + line.refunded_cents + newly_held <= line.share_cents
     }
   }
 
-  // A line is only drawn on for what the older ones can't pay.
+  // A line is only drawn on for what the older ones can't pay, and its carried cents go first.
   claim if result is some(offer) {
     every i in 0..counted.size {
-      needed = max(bundle_price - counted[..i].sum(line => uncredited(line)), 0)
-      offer.credits[i].cents == min(uncredited(counted[i]), needed)
+      needed = max(bundle_price - counted[..i].sum(source => usable(source)), 0)
+      offer.credits[i].cents == min(usable(counted[i]), needed)
+        and offer.credits[i].carried_cents == min(counted[i].carriable_cents, needed)
     }
   }
 
@@ -120,21 +139,23 @@ pub fn quote(bundle_price: Cents, bundle: [Title], history: [Line]) -> Quote? {
   }
 
   // No title's share is more than its part of the price, less this quote's credit from it. One
-  // whose value was spent on another bundle has no credit, and so is charged for again.
+  // whose value is held by a bundle that this doesn't upgrade is charged for again.
   claim if result is some(offer) {
     parts = titles.share_out(bundle_price, bundle)
     not are_distinct(parts)
       or every i in 0..bundle.size { offer.shares[i].cents <= unpaid(parts[i], offer.credits) }
   }
 
-  owned = lines.owned_plugins(history)
+  owned = lines.owned_plugins(history.map(source => source.line))
   missing = bundle.filter(title => not owned.has(title.id))
   prove missing == lacking
   if missing.is_empty() { return none }
   prove is_missing(missing[0], history) and bundle.has(missing[0])
 
-  counting = history.filter(line => {
-    line.is_active() and bundle.any(title => title.id == line.plugin_id)
+  counting = history.filter(source => {
+    line = source.line
+    (line.is_active() or (source.carriable_cents > 0 and line.status is not :canceled))
+      and bundle.any(title => title.id == line.plugin_id)
   })
 
   prove counting == counted
@@ -152,19 +173,22 @@ pub fn quote(bundle_price: Cents, bundle: [Title], history: [Line]) -> Quote? {
 }
 
 // Takes value from each line in turn, until the price is met. Also returns what's left to pay.
-fn draw_credit(price: Cents, counting: [Line]) -> (List<Credit>, Cents) {
-  proved require every line in counting { line.is_active() }
-  claim result.1 == max(price - counting.sum(line => uncredited(line)), 0)
+fn draw_credit(price: Cents, counting: [Source]) -> (List<Credit>, Cents) {
+  proved require every source in counting { source.line.status != :canceled }
+  claim result.1 == max(price - counting.sum(source => usable(source)), 0)
   claim result.1 + result.0.sum(credit => credit.cents) == price
   claim result.0.size == counting.size
   claim every i in 0..counting.size {
-    needed = max(price - counting[..i].sum(line => uncredited(line)), 0)
-    is_from(result.0[i], counting[i]) and result.0[i].cents == min(uncredited(counting[i]), needed)
+    needed = max(price - counting[..i].sum(source => usable(source)), 0)
+    is_from(result.0[i], counting[i].line)
+      and result.0[i].cents == min(usable(counting[i]), needed)
+      and result.0[i].carried_cents == min(counting[i].carriable_cents, needed)
   }
 
   var credits = List<Credit>(), unpaid = price
-  for line in counting {
-    cents = min(line.value_left(), unpaid)
+  for source in counting {
+    line = source.line
+    cents = min(source.carriable_cents + line.value_left(), unpaid)
     unpaid -= cents
     credits.push(Credit {
       line_id: line.id,
@@ -172,10 +196,27 @@ fn draw_credit(price: Cents, counting: [Line]) -> (List<Credit>, Cents) {
       plugin_id: line.plugin_id,
       value_left_cents: line.value_left(),
       cents,
+      carried_cents: min(source.carriable_cents, cents),
     })
   }
 
   (credits, unpaid)
+}
+
+// Returns how many of a line's `carried` cents each of its holdings gives, taking them in turn.
+pub fn draw_held(carried: Cents, held: [Cents]) -> List<Cents> {
+  claim result.sum() == min(carried, held.sum())
+  claim result.size == held.size
+  claim every i in 0..held.size { result[i] == min(held[i], max(carried - held[..i].sum(), 0)) }
+
+  var given = List<Cents>(), needed = carried
+  for holding in held {
+    cents = min(holding, needed)
+    needed -= cents
+    given.push(cents)
+  }
+
+  given
 }
 
 // Prices each title at its part of the bundle's price, less the credit from that same title. The

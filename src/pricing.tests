@@ -2,8 +2,14 @@ const echo = Title { id: 1, price_cents: 10_000, status: :released }
 const tape = Title { id: 2, price_cents: 10_000, status: :promised }
 const room = Title { id: 3, price_cents: 20_000, status: :released }
 
-fn bought(id: Int, title: Title, share_cents: Cents, credited_cents: Cents = 0) -> Line {
-  Line {
+fn bought(
+  id: Int,
+  title: Title,
+  share_cents: Cents,
+  credited_cents: Cents = 0,
+  carriable_cents: Cents = 0,
+) -> Source {
+  line = Line {
     id,
     purchase_id: id,
     customer_id: 1,
@@ -14,10 +20,17 @@ fn bought(id: Int, title: Title, share_cents: Cents, credited_cents: Cents = 0) 
     credited_cents,
     refunded_cents: 0,
   }
+
+  Source { line, carriable_cents }
+}
+
+fn refunded(source: Source) -> Source {
+  refunded_cents = source.line.share_cents - source.line.credited_cents
+  Source { ..source, line: Line { ..source.line, is_purchase_refunded: true, refunded_cents } }
 }
 
 // Returns the price, the credit from each line that counts, and each title's share.
-fn figures(price: Cents, bundle: [Title], history: [Line]) -> (Int, List<Int>, List<Int>) {
+fn figures(price: Cents, bundle: [Title], history: [Source]) -> (Int, List<Int>, List<Int>) {
   offer = quote(price, bundle, history) else panic("a title is missing")
   (
     offer.price_cents,
@@ -46,9 +59,24 @@ test "credit stops at the bundle's price, and comes from the oldest lines" {
 }
 
 test "only the value that's left on a standing line in the bundle counts" {
-  refunded = Line { ..bought(2, tape, 5_000), is_purchase_refunded: true, refunded_cents: 5_000 }
-  history = [bought(1, echo, 10_000, 2_500), refunded, bought(3, room, 20_000)]
+  history = [
+    bought(1, echo, 10_000, 2_500),
+    refunded(bought(2, tape, 5_000)),
+    bought(3, room, 20_000),
+  ]
   expect figures(15_000, [echo, tape], history) == (7_500, [7_500], [0, 7_500])
+}
+
+test "a refunded line counts only for the cents that this bundle can carry" {
+  history = [
+    refunded(bought(1, echo, 9_000, 5_000)),
+    refunded(bought(2, echo, 9_000, 5_000, 3_000)),
+  ]
+  expect figures(15_000, [echo, tape], history) == (12_000, [3_000], [4_500, 7_500])
+}
+
+test "a line's holdings give in turn, and only what's needed" {
+  expect draw_held(7, [5, 4, 3]) == [5, 2, 0]
 }
 
 test "there's no price if nothing is missing" {
