@@ -225,7 +225,7 @@ fn with_older_completions(scene: fn()) {
   test_db.run(main.main, older, inserts: [rows], scene)
 }
 
-test "completions from before credit was carried keep their amounts" {
+test "completions from before credit was carried keep their amounts, and can be upgraded" {
   with_older_completions(() => {
     expect developer().get("/purchases/1").int_at("lines.0.credited_cents") == 6_000
     for id in [2, 3] {
@@ -233,6 +233,14 @@ test "completions from before credit was carried keep their amounts" {
         == `[{"line_id":1,"purchase_id":1,"plugin_id":1,"cents":6000,"carried_cents":0,"passed_on_cents":0}]`
     }
 
+    ann = scenes.Person { id: 2, email: "ann@example.com", client: developer() }
+    larger = add_bundle("Larger", 15_000, [1, 2, add_plugin("Room", 10_000)])
+    upgrade = check_out(ann, larger, "4", 4_000)
+    expect scenes.column(upgrade, "credits", "carried_cents") == [6_000, 0]
+    expect developer().get("/purchases/2").int_at("credits.0.passed_on_cents") == 0
+    expect developer().get("/purchases/3").int_at("credits.0.passed_on_cents") == 6_000
+
+    expect scenes.refund(developer(), upgrade.int_at("id")).int_at("refunded_cents") == 4_000
     expect scenes.refund(developer(), 1).int_at("refunded_cents") == 4_000
     expect scenes.refund(developer(), 3).int_at("refunded_cents") == 7_000
   })

@@ -512,6 +512,29 @@ test "the server agrees with a model that follows each cent" (steps: [Step; 24])
   with_server(() => play(steps))
 }
 
+// Those histories seldom carry a cent twice. These buy A, and then keep completing AB, AC, ABC and
+// All, at any prices, with refunds in between.
+data Round { prices: [Paid; 4], refunded: [Paid; 3] }
+
+test "they agree on upgrades that are refunded in any order, and bought again" (
+  paid: Paid,
+  rounds: [Round; 2],
+  cancels_c: Bool,
+) {
+  set_time_limit(5m)
+  var steps: List<Step> = [:toggle(2, 0), :toggle(2, 3), :buy_one(0, 0, paid, :shop)]
+  for round in rounds {
+    for at in 0..4 {
+      steps.extend([:price_bundle(at, round.prices[at]), :complete(0, at)])
+    }
+
+    for order in round.refunded { steps.push(:refund(order, :direct)) }
+    if cancels_c { steps.push(:cancel(2)) }
+  }
+
+  with_server(() => play(steps))
+}
+
 test "they agree when a chain of credits is unwound from its middle" {
   with_server(() => play([
     :buy_one(0, 0, 12, :direct),

@@ -103,3 +103,22 @@ test "a reseller whose sale was credited can't tell toward what, or what else wa
     probe(shop, ann.email, [room, tape])
   })
 }
+
+test "a reseller can't tell whether their sale's credit was carried on" {
+  set_time_limit(5m)
+  two_worlds.run(with_server, worlds => {
+    (shop, ann) = (add_reseller("shop"), add_customer("ann"))
+    (echo, room) = (add_plugin("Echo", 10_000), add_plugin("Room", 7_000))
+    large = add_bundle("Large", 20_000, [echo, room, add_plugin("Tape", 5_000)])
+    resold = sell(shop.client, ann.email, "resold", [echo], 8_000).int_at("id")
+    small = check_out(ann, add_bundle("Small", 12_000, [echo, room]), "small", 4_000).int_at("id")
+
+    _ = worlds.secretly(owner: ann.client, outsiders: [shop.client], () => {
+      expect check_out(ann, large, "large", 8_000).int_at("credits.0.carried_cents") == 8_000
+      refund(developer(), small)
+    })
+
+    level_counters()
+    expect refund(shop.client, resold).int_at("refunded_cents") == 0
+  })
+}
