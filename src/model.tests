@@ -512,9 +512,9 @@ test "the server agrees with a model that follows each cent" (steps: [Step; 24])
   with_server(() => play(steps))
 }
 
-// Those histories seldom carry a cent twice. These buy A, and then keep completing AB, AC, ABC and
-// All, at any prices, with refunds in between.
-data Round { prices: [Paid; 4], refunded: [Paid; 3] }
+// Those histories seldom carry a cent twice. These buy A, and then keep completing AB, then AC or
+// ABC, and then All, at any prices, with refunds in between.
+data Round { prices: [Paid; 3], is_chain: Bool, refunded: [Paid; 3] }
 
 test "they agree on upgrades that are refunded in any order, and bought again" (
   paid: Paid,
@@ -524,8 +524,9 @@ test "they agree on upgrades that are refunded in any order, and bought again" (
   set_time_limit(5m)
   var steps: List<Step> = [:toggle(2, 0), :toggle(2, 3), :buy_one(0, 0, paid, :shop)]
   for round in rounds {
-    for at in 0..4 {
-      steps.extend([:price_bundle(at, round.prices[at]), :complete(0, at)])
+    climbed: [Choice; 3] = [0, if round.is_chain { 2 } else { 1 }, 3]
+    for i, at in climbed {
+      steps.extend([:price_bundle(at, round.prices[i]), :complete(0, at)])
     }
 
     for order in round.refunded { steps.push(:refund(order, :direct)) }
