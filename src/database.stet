@@ -260,7 +260,7 @@ pub Migrations is db.Schema {
     // A credit's cents all came the same way, so a completion may have several from one line.
     // - `source_id` is the credit that they were carried from, or null if they were free.
     // - `returns_to` is the last unrefunded credit on that way, until this one is refunded itself.
-    // - `held_cents` are those that it hasn't passed on or given back.
+    // - `held_cents` are those that no later credit holds. They count until this one is refunded.
     // The last two follow from the rest, and are kept so that no write has to walk a long chain.
     // An older build would count a carried cent twice.
     db_rules.drop("credit_is_final"),
@@ -270,10 +270,7 @@ pub Migrations is db.Schema {
         alter table credit
           add id bigint, add source_id bigint, add returns_to bigint, add held_cents bigint;
         create sequence credit_id_seq owned by credit.id;
-        update credit set id = nextval('credit_id_seq'), held_cents = case
-          when (select refunded_at from purchase where id = credit.purchase_id) is null then cents
-          else 0
-        end;
+        update credit set id = nextval('credit_id_seq'), held_cents = cents;
         alter table credit
           drop constraint credit_pkey,
           add primary key (id),
@@ -294,16 +291,17 @@ pub Migrations is db.Schema {
         """,
     ),
 
-    // An unrefunded credit's cents are held by it or by later ones. A refunded one has none.
+    // An unrefunded credit's cents are held by it or by later ones. No cent returns to a refunded
+    // one, or from it.
     db_rules.always(
       "credit_is_held_or_passed_on",
       "credit",
       """
-        held_cents + (select coalesce(sum(cents), 0) from credit later where returns_to = credit.id)
-          = case
-            when (select refunded_at from purchase where id = credit.purchase_id) is null then cents
-            when returns_to is null then 0
-          end
+        (select coalesce(sum(cents), 0) from credit later where returns_to = credit.id) = case
+          when (select refunded_at from purchase where id = credit.purchase_id) is null
+            then cents - held_cents
+          when returns_to is null then 0
+        end
         """,
     ),
 
@@ -313,7 +311,9 @@ pub Migrations is db.Schema {
       "line",
       """
         share_cents >= (
-          select coalesce(sum(held_cents), 0) from credit where line_id = line.id and held_cents > 0)
+          select coalesce(sum(held_cents), 0) from credit
+          where line_id = line.id and held_cents > 0
+            and (select refunded_at from purchase where id = credit.purchase_id) is null)
         """,
     ),
     db_rules.drop("each_cent_is_credited_once"),
@@ -326,7 +326,8 @@ pub Migrations is db.Schema {
           when (select refunded_at from purchase where id = line.purchase_id) is null then 0
           else share_cents - (
             select coalesce(sum(held_cents), 0) from credit
-            where line_id = line.id and held_cents > 0)
+            where line_id = line.id and held_cents > 0
+              and (select refunded_at from purchase where id = credit.purchase_id) is null)
         end
         """,
     ),

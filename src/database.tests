@@ -58,19 +58,9 @@ test "the database refuses a write that breaks a rule about money" {
     )
     expect is_refused_by(
       "refunds_are_what_is_not_held",
-      """
-        with returned as (update purchase set refunded_at = now() where id = 2)
-        update credit set held_cents = 0
-        """,
+      "update purchase set refunded_at = now() where id = 2",
     )
     expect is_refused_by("credit_is_held_or_passed_on", "update credit set held_cents = 9999")
-    expect is_refused_by(
-      "credit_is_held_or_passed_on",
-      """
-        with returned as (update purchase set refunded_at = now() where id = 2)
-        insert into refund (line_id, cents) values (3, 5000)
-        """,
-    )
     expect is_refused_by("promise_ends_once", "update plugin set status = 'promised' where id = 1")
 
     _ = scenes.refund(developer(), 2)
@@ -169,6 +159,22 @@ test "the database lets cents be carried only from their holder, to an upgrade o
     expect not is_refused_by("", carry(plugin_ids: [1]))
     expect developer().get("/purchases/2").int_at("credits.0.passed_on_cents") == 100
     expect developer().get("/purchases/99").int_at("credits.0.carried_cents") == 100
+
+    // Neither can be refunded without giving its cents back.
+    expect is_refused_by(
+      "credit_is_held_or_passed_on",
+      """
+        with returned as (update purchase set refunded_at = now() where id = 99)
+        insert into refund (line_id, cents) values (1, 100)
+        """,
+    )
+    expect is_refused_by(
+      "credit_is_held_or_passed_on",
+      """
+        with returned as (update purchase set refunded_at = now() where id = 2)
+        insert into refund (line_id, cents) values (1, 9900)
+        """,
+    )
 
     expect scenes.refund(developer(), 99).int_at("refunded_cents") == 0
     expect developer().get("/purchases/2").int_at("credits.0.passed_on_cents") == 0

@@ -4,7 +4,7 @@ import json { Json }
 import sql { Row }
 import server/db { Tx }
 import server/row
-import ./access { Developer, Lines, Purchases }
+import ./access { Credits, Developer, Lines, Purchases }
 import ./lines { Line, Repayment }
 import ./money { Cents }
 import ./pricing { Source }
@@ -12,15 +12,24 @@ import ./titles
 
 // ## Lines
 
-// Only the credits that still hold cents are read, however often those have been carried.
+// The credits that hold cents now, however often those have been carried. A credit's purchase is
+// looked up, and not joined. Until Postgres has statistics for these tables, it can plan that join
+// to read every purchase for each line.
+fn holdings() -> sql.Rows<Credits> {
+  access.all_credits().read_only().where("""
+    credit.held_cents > 0 and (
+      select refunded_at from {access.all_purchases()} holder where holder.id = credit.purchase_id
+    ) is null
+    """)
+}
+
 fn all_lines() -> sql.Rows<Line> {
   """
     select line.id, line.purchase_id, purchase.customer_id, line.plugin_id, plugin.status,
       line.share_cents, purchase.refunded_at is not null as is_purchase_refunded,
       (select coalesce(sum(cents), 0) from {access.all_refunds()} where line_id = line.id)::bigint
         as refunded_cents,
-      (select coalesce(sum(held_cents), 0) from {access.all_credits()}
-        where line_id = line.id and held_cents > 0)::bigint
+      (select coalesce(sum(held_cents), 0) from {holdings()} where line_id = line.id)::bigint
         as credited_cents
     from {access.all_lines()}
     join {access.all_purchases()} on purchase.id = line.purchase_id
@@ -250,8 +259,8 @@ pub fn return_credits(edit tx: Tx, purchase_id: Int) {
       select id from {access.all_credits()} own where purchase_id = {purchase_id}))
     """)
   _ = tx.execute("""
-    update {access.all_credits()} set held_cents = 0, returns_to = null
-    where purchase_id = {purchase_id}
+    update {access.all_credits()} set returns_to = null
+    where purchase_id = {purchase_id} and returns_to is not null
     """)
   recount_held(edit tx, earlier_ids)
 }
@@ -275,9 +284,10 @@ pub fn credits_toward(edit tx: Tx, purchase_id: Int) -> List<UsedCredit> {
       select id, line_id, cents, case when source_id is null then 0 else cents end, 0::bigint
       from {access.all_credits()} where purchase_id = {purchase_id}
       union all
-      select later.id, onward.line_id, 0, 0, later.held_cents
+      select later.id, onward.line_id, 0, 0,
+        coalesce((select held_cents from {holdings()} where id = later.id), 0)
       from onward, lateral (
-        select id, held_cents from {access.all_credits()} where source_id = onward.id offset 0) later)
+        select id from {access.all_credits()} where source_id = onward.id offset 0) later)
     select used.*, earlier.*
     from (
       select line_id, sum(cents)::bigint as cents, sum(carried_cents)::bigint as carried_cents,
