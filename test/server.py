@@ -13,7 +13,7 @@ TOKEN = "a-developer-token-for-scripts"
 PORT = int(os.environ["PORT"])
 
 
-def call(method, path, body=None, port=PORT, token=TOKEN):
+def call(method, path, body=None, port=PORT, token=TOKEN, key=None):
     """Sends a request, by default as the developer, and returns its status and its JSON."""
     request = urllib.request.Request(
         f"http://127.0.0.1:{port}{path}",
@@ -21,6 +21,8 @@ def call(method, path, body=None, port=PORT, token=TOKEN):
         data=None if body is None else json.dumps(body).encode(),
         headers={"authorization": f"Bearer {token}", "content-type": "application/json"},
     )
+    if key:
+        request.add_header("idempotency-key", key)
     try:
         with urllib.request.urlopen(request, timeout=600) as reply:
             return reply.status, json.load(reply)
@@ -28,15 +30,15 @@ def call(method, path, body=None, port=PORT, token=TOKEN):
         return refusal.code, json.load(refusal)
 
 
-def ok(method, path, body=None):
-    status, reply = call(method, path, body)
+def ok(method, path, body=None, key=None):
+    status, reply = call(method, path, body, key=key)
     assert status in (200, 201), (method, path, status, reply)
     return reply
 
 
-def timed(method, path, body=None):
+def timed(method, path, body=None, key=None):
     start = time.monotonic()
-    reply = ok(method, path, body)
+    reply = ok(method, path, body, key)
     print(f"{time.monotonic() - start:6.2f} s  {method} {path}", flush=True)
     return reply
 
