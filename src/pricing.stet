@@ -101,7 +101,7 @@ pub fn quote(bundle_price: Cents, bundle: [Title], history: [Source]) -> Quote? 
   }
 
   // Each line is drawn on once. A cent that's been credited before is only taken from a completion
-  // that this upgrades, and one that's been refunded is never taken.
+  // that this upgrades, and a refunded purchase gives no others.
   claim if result is some(offer) {
     offer.credits.size == counted.size and every i in 0..counted.size {
       (credit, line) = (offer.credits[i], counted[i].line)
@@ -109,7 +109,8 @@ pub fn quote(bundle_price: Cents, bundle: [Title], history: [Source]) -> Quote? 
       is_from(credit, line)
         and credit.carried_cents <= counted[i].carriable_cents
         and newly_held >= 0
-        and line.credited_cents + line.refunded_cents + newly_held <= line.share_cents
+        and line.credited_cents + newly_held <= line.share_cents
+        and (newly_held == 0 or not line.is_purchase_refunded)
     }
   }
 
@@ -169,6 +170,37 @@ pub fn quote(bundle_price: Cents, bundle: [Title], history: [Source]) -> Quote? 
     price_cents,
     missing_plugin_ids: missing.map(title => title.id),
     missing_list_price_cents: missing.sum(title => Int(title.price_cents)),
+  }
+}
+
+// Whether the line's refunds are what's due. The database sees to that.
+spec fn is_settled(line: Line) -> Bool {
+  line.refunded_cents
+    == if line.status == :canceled {
+      line.share_cents
+    } else if line.is_purchase_refunded {
+      line.share_cents - line.credited_cents
+    } else {
+      0
+    }
+}
+
+// A bundle with every plugin that a customer has is an upgrade of all their completions, so it has
+// the title of each held cent, and can carry it. Then nothing that they've paid is lost.
+pub proof fn buying_in_steps_costs_no_more(price: Cents, bundle: [Title], history: [Source]) {
+  require every source in history { is_settled(source.line) }
+  require every source in history {
+    line = source.line
+    if lines.covers(line, line.plugin_id)
+        or (line.credited_cents > 0 and line.status != :canceled) {
+      source.carriable_cents == line.credited_cents
+        and any title in bundle { title.id == line.plugin_id }
+    }
+  }
+
+  claim if quote(price, bundle, history) is some(offer) {
+    kept = history.sum(source => source.line.share_cents - source.line.refunded_cents)
+    offer.price_cents == max(price - kept, 0)
   }
 }
 
