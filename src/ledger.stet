@@ -212,7 +212,7 @@ pub fn add_credits(edit tx: Tx, customer_id: Int, purchase_id: Int, offer: prici
   used = offer.credits.filter(credit => credit.cents > 0)
   upgraded_ids = upgraded_by(edit tx, customer_id, offer.shares.map(share => share.plugin_id))
   carried_from = used.filter(credit => credit.carried_cents > 0).map(credit => credit.line_id)
-  holdings = tx.all<Holding>("""
+  held_by_line = tx.all<Holding>("""
     select id, line_id, held_cents from {access.all_credits()}
     where line_id = any({carried_from}) and held_cents > 0 and purchase_id = any({upgraded_ids})
     order by purchase_id, id
@@ -221,7 +221,7 @@ pub fn add_credits(edit tx: Tx, customer_id: Int, purchase_id: Int, offer: prici
 
   var added = List<NewCredit>()
   for credit in used {
-    if holdings.get(credit.line_id) is some(held) {
+    if held_by_line.get(credit.line_id) is some(held) {
       for i, cents in pricing.draw_held(credit.carried_cents, held.map(each => each.held_cents)) {
         added.push(new_credit(purchase_id, credit.line_id, cents, held[i].id))
       }
