@@ -62,6 +62,7 @@
 
 **Limits**
 - An amount is at most 100,000,000 cents. A bundle or a sale has up to 500 plugins, and a customer up to 10,000 purchase lines from each seller.
-- A checkout that draws on 10,000 lines, or its refund, can hold up other writes for a few seconds. While sales are arriving, a refund straight after such a checkout takes about 5 seconds. A refund has two minutes at most.
-- A quote lists every line that counts, even those that give nothing, so it works with 250,000 of them, but gets 500 with 400,000. Its refusals, checkouts and refunds don't load them all.
+- A checkout that draws on 10,000 lines, or its refund, can hold up other writes for a few seconds. While sales are arriving, a refund straight after such a checkout takes 10 to 20 seconds. A refund has two minutes at most.
+- A quote lists every line that counts, even those that give nothing, so it works with 250,000 of them, but may get 500 with 400,000. For a bundle of 500 plugins, that happens by 200,000. Its refusals, checkouts and refunds don't load them all.
+- A completion's receipt follows the cents that it passed on, which takes about 3 seconds for 10,000 lines and 99 upgrades.
 - A name or a reference has up to 200 characters, and no two plugins, or two bundles, share a name.

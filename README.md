@@ -1,6 +1,6 @@
 # Complete Your Bundle
 
-A plugin seller's HTTP service, on Postgres. It credits earlier purchases toward bundles, tracks promised plugins until they're released or canceled, and works out refunds. It moves no money itself: the developer's store and the resellers report their sales, and are told what to refund. NOTES.md has the rules in detail.
+A plugin seller's HTTP service, on Postgres. It credits earlier purchases toward bundles, carries that credit into larger ones, tracks promised plugins until they're released or canceled, and works out refunds. It moves no money itself: the developer's store and the resellers report their sales, and are told what to refund. NOTES.md has the rules in detail.
 
 ## Running it
 Postgres 14 or later has to be installed.
@@ -9,7 +9,7 @@ Postgres 14 or later has to be installed.
     stet run        # builds it, and serves http://127.0.0.1:8080 on a development database
     stet release    # builds it for production, in out/
 
-A release needs ADMIN_TOKEN, which is the developer's, and DATABASE_URL. HOST and PORT say where it listens, and HOSTS lists the names that it answers to. Several copies can share a database.
+A release needs ADMIN_TOKEN, which is the developer's, and DATABASE_URL. HOST and PORT say where it listens, and HOSTS lists the names that it answers to. Several copies can share a database. Stop any that's from before upgrades were added, before you start a newer one: it would count carried credit twice, and won't start again afterward.
 
 On an empty database, with the same ADMIN_TOKEN:
 
@@ -42,9 +42,9 @@ Every route but `GET /healthz` takes a bearer token. Amounts are whole cents, in
 | `GET /bundles`, `GET /bundles/:id` | Any | The bundles |
 | `POST /purchases` | Seller | Reports a sale that uses no credit, of one plugin or of a bundle's: `customer_email`, `reference`, `plugin_ids`, `paid_cents` |
 | `GET /purchases?customer_id=&reference=` | Any | The caller's own purchases or sales. The developer sees all. A reseller can't filter by `customer_id`, and is never shown one |
-| `GET /purchases/:id` | The same | One purchase, with each line's state, share and value left |
+| `GET /purchases/:id` | The same | One purchase, with each line's state, share and value left, and the credit that it took, carried and passed on |
 | `GET /customers/:id/plugins` | That customer, developer | The plugins that they have, or are promised |
-| `GET /customers/:id/quotes/:bundle_id` | That customer, developer | The price to complete a bundle, and the lines that count toward it |
+| `GET /customers/:id/quotes/:bundle_id` | That customer, developer | The price to complete a bundle, and the lines that count toward it, with what each would carry from earlier completions |
 | `POST /customers/:id/completions` | Developer | Sells the bundle at that price: `bundle_id`, `reference`, `paid_cents`, and optionally `plugin_ids`, the titles in the quote's `shares` |
 | `POST /purchases/:id/refund` | Its seller, developer | Refunds a whole purchase |
 | `POST /plugins/:id/release` | Developer | Fulfills the title's promised lines |
@@ -62,8 +62,10 @@ The numbers are those of the rules in NOTES.md.
 
 ### Proved
 These hold for every input, of the functions that work out amounts from plain lists of titles and lines. Loading the right rows for them, and saving and sending their answers, is only tested, apart from what the database checks below.
-- A quote draws once on each standing line for one of the bundle's titles, in the order given, and only for cents that aren't already credited (1). Each credit names its line, purchase and plugin, and the value that the line had left.
-- A completion price is the bundle's price less the value left on those lines, and never below zero. The price and the credit add up to the bundle's price (2). A quote lists just the titles that the customer lacks, with the sum of their list prices, and there's none only if they lack nothing.
+- A quote draws once on each line for one of the bundle's uncanceled titles, in the order given. It takes first the cents that were found to be held by completions that it upgrades, and then those that aren't credited, unless the line's purchase is refunded. It takes no others (1). Each credit names its line, purchase and plugin, the value that the line had left, and how much is carried. Finding which completions a bundle upgrades, and what they hold, is only tested.
+- A line's carried cents are taken from its holders in the order given, and from none beyond what it holds. That order, where a refund sends the cents back to, and `passed_on_cents` are only tested.
+- If the bundle has every plugin that a customer has, and all of their held cents were found to be carriable, the price is the bundle's less their lines' shares that haven't been refunded, or 0 (11).
+- A completion price is the bundle's price less all that those lines could give, and never below zero. The price and the credit add up to the bundle's price (2). A quote lists just the titles that the customer lacks, with the sum of their list prices, and there's none only if they lack nothing.
 - A customer has a plugin just when an unrefunded purchase covers it and it isn't canceled. Refunding a purchase removes just the plugins that no other purchase covers (3).
 - The shares of a sale or a completion add up to exactly what was paid (5). Each of a sale's is less than a cent from its proportion by list price, or from an even part if all are free. A completion's are as close to their proportion by what's left to pay for each title, and none is more than that, given that a bundle lists no title twice. Which shares get the odd cents is only tested.
 - A canceled title takes its part off a bundle's price, to within a cent, and the price never rises.
@@ -81,16 +83,18 @@ Of who sees what (7), two things are proved:
 ### Checked at run time
 The database refuses any commit that would break one of these:
 - No line is credited beyond its share, each line's refunds are exactly what's due, and shares and credits add up to their purchase.
-- A new credit comes from the same customer's earlier line, which is neither refunded nor canceled, for a title that the completion covers. Credits from before this rule was added weren't rechecked.
-- No line, credit or refund is deleted, and no line or credit is edited. A purchase keeps its parties, reference, bundle and amounts, and is refunded once. A refund keeps its amount, and is marked as paid once.
+- Each cent of an unrefunded completion's credit is held by it or by a later one, and a refunded completion holds none (1).
+- A new credit comes from the same customer's earlier line, for an uncanceled title that the completion covers. Either that line's purchase is unrefunded, or the cents are carried from an earlier completion whose uncanceled titles the new one all has (1). Credits from before this rule was added weren't rechecked.
+- No line, credit or refund is deleted, and no line is edited. A credit keeps its purchase, line, amount and source. A purchase keeps its parties, reference, bundle and amounts, and is refunded once. A refund keeps its amount, and is marked as paid once.
 
-The proofs take it that a line's credits and refunds fit in its share, and that's checked as each line is loaded.
+The proofs take it that a line's credits and refunds fit in its share, and that no more of it can be carried than is credited. That's checked as each line is loaded.
 
 ### Only tested
-- **Amounts, from request to reply.** Generated histories of sales by three sellers, completions, refunds, payouts, releases, cancellations and changes to prices and bundles are compared with a model that follows each cent, and takes only ids from the server. After each step it checks every receipt, each caller's lists, the bundles and the undelivered report. At each completion it also checks that the few lines that a checkout loads give the same answer as all of them, at small limits. Another test searches for a request that gets a 500.
+- **Amounts, from request to reply.** Generated histories of sales by three sellers, completions, refunds, payouts, releases, cancellations and changes to prices and bundles are compared with a model that follows each cent from holder to holder, and takes only ids from the server. Some are chains of upgrades, refunded in any order. After each step it checks every receipt, each caller's lists, the bundles and the undelivered report. It checks rule 11 at each quote that it applies to, and ends by refunding everything (12). At each completion it also checks that the few lines that a checkout loads give the same answer as all of them, at small limits. Another test searches for a request that gets a 500.
+- **Older data.** A test upgrades and refunds a completion that was recorded before credit could be carried.
 - **Which sales are one customer's.** Each letter of most alphabets is tried in an address, in capitals and with its accent apart.
 - **What's refused (10).** Two tests find every route by themselves, send it bodies and query parameters that it doesn't take, and check that no row changes. Another does that for each wrong list of a small bundle's titles.
-- **Large checkouts and cancellations (4, 9).** Scripts check out with 10,001 lines of credit and with 10,000, and refund that for a customer with 99,800 while other sales arrive. slow/slow_checkout.py refunds one after a slow checkout. A test cancels a title with one more line than a batch holds.
+- **Large checkouts and cancellations (4, 9).** Scripts check out with 10,001 lines of credit and with 10,000, and refund that for a customer with 99,800 while other sales arrive. Another carries 10,000 lines into an upgrade, and refunds that while other sales arrive. slow/slow_checkout.py refunds a checkout that was slow, and slow/long_chain.py carries 10,000 lines through 99 upgrades. A test cancels a title with one more line than a batch holds.
 - **Who can reach what.** A test finds every route by itself, and tries it as another customer, another reseller and with a forged token.
-- **What a reseller or another customer can work out.** Two scenes compare their replies from every route, byte for byte, as the purchases made elsewhere differ. They leave out what NOTES.md allows: how much of a reseller's own sale was credited, and the gaps in ids. A script checks that a reseller's refund isn't slowed by what was bought elsewhere. Nothing checks how long other replies take.
+- **What a reseller or another customer can work out.** Three scenes compare their replies from every route, byte for byte, as the purchases made elsewhere differ. They leave out what NOTES.md allows: how much of a reseller's own sale was credited, and the gaps in ids. A script checks that a reseller's refund isn't slowed by what was bought elsewhere. Nothing checks how long other replies take.
 - **Races, crashes and retries.** The scripts in test/ also run the built server at its limits and as two copies, and slow/popular_title.py cancels a title with 100,000 sales, which takes about 8 seconds. slow/million_sales.py uses the routes that read sales with a million of them.
