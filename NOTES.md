@@ -1,5 +1,9 @@
 # Notes
 
+## Open questions about the spec
+1. **May a reseller or a customer learn that an address is someone else's customer?** The ticket for `customer_email` gives 200 for a customer with nothing to list, and 404 for an unknown address. That would let anyone with a token test whether a person has bought elsewhere, which rule 7 forbids. So we kept the rule: a reseller gets the 404 for every address that they haven't sold to, and a customer for every address but their own. A mistyped address still gets 404, and the developer is answered just as the ticket says.
+2. **Should an address find both of its accounts, where an older database has two?** We find the one that a sale would go to, as the ticket says. So rule 13 doesn't cover the other account's older sales, which are still found by `reference` or `customer_id`.
+
 ## Rules that must always hold
 1. No cent of an earlier purchase is credited twice. At most one completion holds it at a time, and it's only carried to an upgrade of its holder.
 2. A completion price is never negative, and the price and the credit add up to the bundle's price.
@@ -13,6 +17,8 @@
 10. A request that's refused for its body, its query, its titles or its number of lines changes nothing.
 11. If a bundle has every plugin that a customer has, they're quoted its price less all that they've paid and not been refunded, or 0 if that's more than the price.
 12. Once all of a customer's purchases are refunded, in any order, each one's refunds come to exactly what it paid.
+13. A seller who reports a sale can find it, and its refunds, by the address that they reported.
+14. Looking up an address changes nothing, and adds no account.
 
 ## Other rules
 **Requests**
@@ -30,6 +36,12 @@
 - A seller can use each `reference` once, even after a refund.
 - A customer is known by their email address, and their first sale adds their account. It's kept in lower case, with accents joined to their letters and ς as σ, so those spellings find one account. Where an older database has two accounts for one address, both keep their purchases and tokens, and new sales go to just one.
 - `ann+shop@` and `ann@` are two customers, and so are addresses at a domain and at its `xn--` form. Accounts can't be merged or renamed.
+
+**Finding by address**
+- `customer_email` narrows `GET /purchases` to one customer's purchases, and `GET /refunds` to the refunds of those. An item has to match the other filters too.
+- The address is matched whole, and finds the customer that a sale reported with it would go to. A reseller's account isn't a customer. A value that isn't an email address gets 400.
+- An address gets 404 `unknown_customer` unless it's that of a customer whom the caller knows of. The developer knows of them all, a reseller of those they've sold to, even if it was refunded, and a customer of themselves. A known customer with nothing to list gets 200 and no items.
+- That 404 comes after every 401, 403 and 400, including the one for a bad `after`.
 
 **Completions**
 - Every unrefunded line for one of the bundle's titles counts, whoever sold it, even if the title is still promised or was bought twice. The oldest is used first, and what isn't needed stays on the line.
