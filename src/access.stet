@@ -88,6 +88,16 @@ pub fn own_account(user: User) -> sql.Rows<Accounts> {
   Accounts.rows().where("id = {account_id(user)}").read_only()
 }
 
+// The customers whom the caller knows of. That anyone else is one would show that they'd bought
+// elsewhere.
+pub fn known_customers(user: User) -> sql.Rows<Accounts> {
+  Accounts.rows().read_only().where("role = 'customer'").where(match role_of(user) {
+    :customer => "id = {account_id(user)}"
+    :reseller => "exists (select 1 from {visible_purchases(user)} where customer_id = account.id)"
+    :developer => "true"
+  })
+}
+
 // ## The catalog
 // Anyone who's signed in can read it, and only the developer can change it.
 

@@ -58,6 +58,27 @@ pub fn find_or_add_customer(edit tx: Tx, seller: Seller, email: Email) -> Int {
   )
 }
 
+// Returns a page of these rows or, given an address, of those that have its customer's id. A known
+// customer stays known, so its two statements don't need a snapshot, which would slow every list.
+pub inline fn page_by_customer<R: Row + Owned, T: sql.Named>(
+  user: User,
+  customer_email: Email?,
+  rows: sql.Rows<T>,
+  wanted: db.PageRequest,
+) -> Page<R> {
+  email = customer_email else return db.page<R>(rows, "id", wanted)
+  known = access.known_customers(user)
+  id = db.one<Int>("select id from {known} where email = {stored_form(email)}")
+
+  // This refuses a bad `after`, which has to come before the 404. With no id, it matches no row.
+  page = db.page<R>(rows.where("customer_id = {id}"), "id", wanted)
+  if id is none {
+    fail error.new(404, "no customer was found for that address", code: "unknown_customer")
+  }
+
+  page
+}
+
 data Filter is http.Query { email: Email? = none }
 
 fn list_accounts(developer: Developer, filter: Filter, paging: owned.Wanted<100>) -> Page<Account> {

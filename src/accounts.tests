@@ -105,6 +105,8 @@ test "accounts that were stored in another spelling are still found" {
     for (name, id) in [("νικος", 2), ("jose\u{301}", 4), ("σς", 5)] {
       sold = scenes.sell(developer(), "{name}@example.com", name, [echo], 10_000)
       expect sold.int_at("customer_id") == id
+      found = developer().get(scenes.by_address("/purchases", "{name}@example.com"))
+      expect scenes.column(found, "items", "id") == [sold.int_at("id")]
     }
 
     expect is_conflict(scenes.add_account("νικος@example.com", "reseller"), "email_taken")

@@ -10,7 +10,7 @@ table parameters_of(route: Str) -> List<Text> {
   "GET /accounts"  => ["after", "limit", "email"]
   "GET /plugins"   => ["after", "limit", "status"]
   "GET /bundles"   => ["after", "limit"]
-  "GET /purchases" => ["after", "limit", "customer_id", "reference"]
+  "GET /purchases" => ["after", "limit", "customer_id", "customer_email", "reference"]
   "GET /refunds"   => ["after", "limit", "is_paid", "purchase_id"]
   else             => []
 }

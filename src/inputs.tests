@@ -3,7 +3,7 @@ import server/scenarios { Reply, TestClient }
 import server/test_db
 import ./scenes {
   add_bundle, refund, with_token, add_customer, add_plugin, add_reseller, cancel_title, developer,
-  library, sell, test_keys, undelivered, with_server,
+  library, refuses_field, sell, test_keys, undelivered, with_server,
 }
 
 with scenarios
@@ -66,10 +66,6 @@ test "an empty object may have spaces, and a caller's role is judged before thei
 }
 
 // ## Query parameters
-
-fn refuses_field(reply: Reply, name: Str) -> Bool {
-  reply.status() == 400 and reply.text_at("field") == name
-}
 
 test "a mistyped or empty filter is refused by name" {
   with_server(() => {
@@ -136,8 +132,8 @@ test "no write ignores a body" {
 
 // Every name that some route takes, and a few that none does.
 const names: List<Text> = [
-  "after", "limit", "email", "status", "customer_id", "reference", "is_paid", "purchase_id", "id",
-  "Limit", "limit.0", "dry_run",
+  "after", "limit", "email", "status", "customer_id", "customer_email", "reference", "is_paid",
+  "purchase_id", "id", "Limit", "limit.0", "dry_run",
 ]
 
 // A handler that reads a parameter refuses to have it twice. So if the pair gets through, the name

@@ -185,7 +185,11 @@ fn report_sale(seller: Seller, edit tx: Tx, new: NewSale) -> Created<Receipt> {
   Created(receipt_for(edit tx, seller.caller, purchase))
 }
 
-data Filter is http.Query { customer_id: Int? = none, reference: Reference? = none }
+data Filter is http.Query {
+  customer_id: Int? = none,
+  customer_email: Email? = none,
+  reference: Reference? = none,
+}
 
 fn list_purchases(user: User, filter: Filter, paging: owned.Wanted<100>) -> Page<PurchaseView> {
   var rows = access.visible_purchases(user)
@@ -196,7 +200,7 @@ fn list_purchases(user: User, filter: Filter, paging: owned.Wanted<100>) -> Page
   }
 
   if filter.reference is some(reference) { rows = rows.where("reference = {reference}") }
-  page = db.page<Purchase>(rows, "id", paging.page())
+  page: Page<Purchase> = accounts.page_by_customer(user, filter.customer_email, rows, paging.page())
   Page { items: page.items.map(purchase => purchase.view_for(user)), next: page.next }
 }
 

@@ -28,6 +28,19 @@ pub fn is_conflict(reply: Reply, code: Str) -> Bool {
   reply.status() == 409 and reply.text_at("code") == code
 }
 
+pub fn refuses_field(reply: Reply, name: Str) -> Bool {
+  reply.status() == 400 and reply.text_at("field") == name
+}
+
+pub fn is_unknown_customer(reply: Reply) -> Bool {
+  reply.status() == 404 and reply.text_at("code") == "unknown_customer"
+}
+
+// Returns the path of a list that's narrowed to an address.
+pub fn by_address(list: Str, email: Str) -> Text {
+  "{list}?customer_email={email.percent_encode()}"
+}
+
 pub fn add_account(email: Str, role: Str) -> Reply {
   developer().post("/accounts", json.object().put("email", email).put("role", role).finish())
 }
