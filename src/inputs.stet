@@ -11,7 +11,7 @@ table parameters_of(route: Str) -> List<Text> {
   "GET /plugins"   => ["after", "limit", "status"]
   "GET /bundles"   => ["after", "limit"]
   "GET /purchases" => ["after", "limit", "customer_id", "customer_email", "reference"]
-  "GET /refunds"   => ["after", "limit", "is_paid", "purchase_id"]
+  "GET /refunds"   => ["after", "limit", "is_paid", "purchase_id", "customer_email"]
   else             => []
 }
 

@@ -1,16 +1,17 @@
 // Finding purchases and refunds by a customer's address.
 import keys
+import tasks
 import server/scenarios { Reply, anonymous }
 import server/test_db
 import ./scenes {
-  Person, add_bundle, add_customer, add_plugin, add_reseller, by_address, check_out, developer,
-  is_unknown_customer, refund, refuses_field, sell, test_keys, with_server,
+  Person, add_bundle, add_customer, add_plugin, add_reseller, by_address, cancel_title, check_out,
+  column, developer, is_unknown_customer, refund, refuses_field, sell, test_keys, with_server,
 }
 
 with scenarios
 with Keys, keys.KeyChecks = test_keys()
 
-const lists: List<Text> = ["/purchases"]
+const lists: List<Text> = ["/purchases", "/refunds"]
 
 // The plugins' ids. Only T is promised.
 const a = 1
@@ -35,6 +36,13 @@ fn with_sales(scene: fn(Person, Person)) {
 
 fn references(reply: Reply) -> List<Text> {
   List.filled_by(reply.int_at("items.size"), i => reply.text_at("items.{i}.reference"))
+}
+
+// Returns each refund's purchase and cents.
+fn refunds_in(reply: Reply) -> List<(Int, Int)> {
+  List.filled_by(reply.int_at("items.size"), i => {
+    (reply.int_at("items.{i}.purchase_id"), reply.int_at("items.{i}.cents"))
+  })
 }
 
 fn has_no_items(reply: Reply) -> Bool { reply.status() == 200 and reply.int_at("items.size") == 0 }
@@ -76,6 +84,82 @@ test "capitals and the way that an accent is written don't matter, but a plus do
     expect references(shop.client.get(by_address("/purchases", "ZOE\u{308}@EXAMPLE.COM"))) == ["S3"]
     expect references(shop.client.get(by_address("/purchases", "ann+shop@example.com"))) == ["S4"]
     expect references(developer().get(by_address("/purchases", ann.email))) == ["S1", "D1"]
+  })
+}
+
+test "an address finds the refunds of its customer's purchases" {
+  with_sales((shop, ann) => {
+    (anns, bos) = (by_address("/refunds", ann.email), by_address("/refunds", "bo@example.com"))
+    expect has_no_items(shop.client.get(bos))
+
+    expect cancel_title(t).status() == 200
+    expect refunds_in(shop.client.get(bos)) == [(s2, 8_000)]
+    expect refunds_in(developer().get(anns)) == [(d1, 5_000)]
+    expect refunds_in(ann.client.get(anns)) == [(d1, 5_000)]
+    expect has_no_items(shop.client.get(anns))
+    expect has_no_items(developer().get("{anns}&purchase_id={s2}"))
+
+    id = shop.client.get(bos).int_at("items.0.id")
+    expect shop.client.post("/refunds/{id}/paid", "").status() == 200
+    expect has_no_items(shop.client.get("{bos}&is_paid=false"))
+    expect column(shop.client.get("{bos}&is_paid=true"), "items", "id") == [id]
+  })
+}
+
+test "a customer's refunds are paged" {
+  with_sales((_, ann) => {
+    for id in [d1, s2, s1] { expect refund(developer(), id).status() == 200 }
+    anns = "{by_address("/refunds", ann.email)}&limit=1"
+    first = developer().get(anns)
+    expect refunds_in(first) == [(d1, 5_000)]
+    expect refunds_in(developer().get("{anns}&after={first.text_at("next")}")) == [(s1, 10_000)]
+  })
+}
+
+test "a reseller still finds a customer whose only sale is refunded" {
+  with_sales((shop, _) => {
+    expect refund(shop.client, s2).status() == 200
+    sales = shop.client.get(by_address("/purchases", "bo@example.com"))
+    expect references(sales) == ["S2"] and sales.is_time_near("items.0.refunded_at", 0s)
+    expect refunds_in(shop.client.get(by_address("/refunds", "bo@example.com"))) == [(s2, 8_000)]
+  })
+}
+
+test "a seller finds a sale and its refund by the address that they reported, however odd" {
+  with_sales((shop, _) => {
+    longest = "{"é".repeat(32)}@{"{"d".repeat(61)}.".repeat(3)}com"
+    expect longest.size == 254
+
+    for email in [
+      longest,
+      "{"İ".repeat(32)}@example.com",  // In lower case, it's longer than an address may be.
+      "ΝΊΚΟΣ@BÜCHER.example",
+      "o'b&limit=1#?/%41@example.com",
+      shop.email,
+    ] {
+      id = sell(shop.client, email, email.first_bytes(99), [a], 7).int_at("id")
+      expect refund(shop.client, id).status() == 200
+      expect column(shop.client.get(by_address("/purchases", email)), "items", "id") == [id]
+      expect refunds_in(shop.client.get(by_address("/refunds", email))) == [(id, 7)]
+    }
+  })
+}
+
+test "a lookup that races a customer's first sale finds the sale, or no customer" {
+  with_sales((shop, _) => {
+    for n in 0..5 {
+      email = "{n}@example.com"
+      _ = tasks.map_index(8, turn => {
+        if turn == 0 {
+          expect sell(shop.client, email, email, [a], 7).status() == 201
+        } else {
+          caller = if turn % 2 == 0 { developer() } else { shop.client }
+          var found = caller.get(by_address("/purchases", email))
+          while is_unknown_customer(found) { found = caller.get(by_address("/purchases", email)) }
+          expect references(found) == [email]
+        }
+      })
+    }
   })
 }
 

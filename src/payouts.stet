@@ -6,6 +6,7 @@ import server/http
 import server/owned
 import server/verbs { Verbs }
 import ./access { Seller, User }
+import ./accounts { Email }
 import ./ledger { Refund }
 import ./money { Cents }
 
@@ -46,7 +47,11 @@ pub proof fn view_hides_the_customer(reseller: User, refund: Refund, customer_id
   claim view_of(refund, reseller) == view_of(Refund { ..refund, customer_id }, reseller)
 }
 
-data Filter is http.Query { is_paid: Bool? = none, purchase_id: Int? = none }
+data Filter is http.Query {
+  is_paid: Bool? = none,
+  purchase_id: Int? = none,
+  customer_email: Email? = none,
+}
 
 fn list_refunds(user: User, filter: Filter, paging: owned.Wanted<100>) -> Page<RefundView> {
   var rows = ledger.refunds_of(access.visible_purchases(user))
@@ -55,7 +60,7 @@ fn list_refunds(user: User, filter: Filter, paging: owned.Wanted<100>) -> Page<R
     rows = rows.where(if is_paid { "paid_at is not null" } else { "paid_at is null" })
   }
 
-  page = db.page<Refund>(rows, "id", paging.page())
+  page: Page<Refund> = accounts.page_by_customer(user, filter.customer_email, rows, paging.page())
   Page { items: page.items.map(refund => view_of(refund, user)), next: page.next }
 }
 
