@@ -395,11 +395,11 @@ fn Model.compare_receipt(self, order: Order) {
   }
 }
 
-fn Model.compare_lists(self, reader: Person) {
-  theirs = @orders.filter(order => is_party_to(reader, order)).map(order => order.id)
-  expect column(reader.client.get("/purchases"), "items", "id") == theirs
+fn Model.compare_listed(self, reader: Person, query: Str, orders: [Order]) {
+  theirs = orders.map(order => order.id)
+  expect column(reader.client.get("/purchases{query}"), "items", "id") == theirs
 
-  listed = json.parse(reader.client.get("/refunds").body)
+  listed = json.parse(reader.client.get("/refunds{query}").body)
   var shown = List<Payout>()
   for refund in listed.at("items").items() {
     shown.push(Payout {
@@ -413,13 +413,29 @@ fn Model.compare_lists(self, reader: Person) {
   expect shown == @payouts.filter(payout => theirs.has(payout.purchase))
 }
 
+fn Model.compare_lists(self, reader: Person, customers: [Person]) {
+  visible = @orders.filter(order => is_party_to(reader, order))
+  @compare_listed(reader, "", visible)
+
+  for customer in customers {
+    query = scenes.by_address("", customer.email)
+    bought = visible.filter(order => order.customer == customer.id)
+    if reader.id == developer_id or reader.id == customer.id or not bought.is_empty() {
+      @compare_listed(reader, query, bought)
+    } else {
+      expect scenes.is_unknown_customer(reader.client.get("/purchases{query}"))
+      expect scenes.is_unknown_customer(reader.client.get("/refunds{query}"))
+    }
+  }
+}
+
 fn Model.compare(self, customers: [Person], sellers: [Person]) {
   for customer in customers {
     expect scenes.library(customer) == @prices.keys().filter(plugin => @has(customer.id, plugin))
-    @compare_lists(customer)
+    @compare_lists(customer, customers)
   }
 
-  for seller in sellers { @compare_lists(seller) }
+  for seller in sellers { @compare_lists(seller, customers) }
   @compare_bundles()
   @compare_undelivered()
   for order in @orders { @compare_receipt(order) }

@@ -73,6 +73,14 @@ test "a reseller can't tell whether an address is a customer, or what it has bou
 
     worlds.also_get(["/purchases?limit=1", "/refunds?limit=1", "/purchases?customer_id="])
     worlds.also_get(List.filled_by(8, id => "/purchases?customer_id={id}"))
+
+    // The shop has sold to Ann by now, but never to Cy.
+    for email in ["ann@example.com", "cy@example.com"] {
+      for list in ["/purchases", "/refunds"] {
+        path = scenes.by_address(list, email)
+        worlds.also_get([path, "{path}&limit=1", "{path}&after=x", "{path}&customer_id=5"])
+      }
+    }
   })
 }
 
