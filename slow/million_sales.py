@@ -9,7 +9,7 @@ import subprocess
 import sys
 
 sys.path.insert(0, str(pathlib.Path(__file__).resolve().parent.parent / "test"))
-from server import add_plugin, ok, running, sale, timed
+from server import add_plugin, call, ok, running, sale, timed
 
 SALES = 1_000_000
 
@@ -46,3 +46,6 @@ with running():
     assert timed("GET", "/undelivered")["total_cents"] == 0
     for path in ["/accounts", "/purchases", "/refunds?is_paid=false"]:
         assert len(timed("GET", path)["items"]) == 100
+    for path in ["/purchases", "/refunds"]:
+        assert len(timed("GET", f"{path}?customer_email={SALES}%40example.com")["items"]) == 1
+        assert call("GET", f"{path}?customer_email=0%40example.com")[1]["code"] == "unknown_customer"

@@ -38,3 +38,13 @@ with running():
         assert call("POST", "/purchases", sale("ann@example.com", f"{n}", ids, 0), token=shop)[0] == 201
     assert call("POST", "/purchases", sale("ann@example.com", "over", ids[:1], 0), token=shop)[1]["code"] == "too_many_lines"
     assert len(timed("GET", f"{customer}/plugins")["plugins"]) == 499
+
+    # Her address finds every one of her refunds, a page at a time, and none of them for the reseller.
+    query = "?customer_email=ann%40example.com"
+    assert len(timed("GET", f"/purchases{query}")["items"]) == 41
+    pages = [timed("GET", f"/refunds{query}")]
+    while after := pages[-1].get("next"):
+        pages.append(ok("GET", f"/refunds{query}&after={after}"))
+    assert sum(refund["cents"] for page in pages for refund in page["items"]) == MOST_CENTS
+    assert len(call("GET", f"/purchases{query}", token=shop)[1]["items"]) == 20
+    assert call("GET", f"/refunds{query}", token=shop)[1]["items"] == []
