@@ -25,6 +25,7 @@ On an empty database, with the same ADMIN_TOKEN:
     api /undelivered                    # $50 is held for Tape
     api /plugins/2/cancel -X POST       # which refunds that $50
     api '/refunds?is_paid=false'
+    api '/purchases?customer_email=ann%40example.com'
 
 ## Routes
 Every route but `GET /healthz` takes a bearer token. Amounts are whole cents, in one currency. A *seller* is a reseller or the developer.
@@ -41,7 +42,7 @@ Every route but `GET /healthz` takes a bearer token. Amounts are whole cents, in
 | `POST /bundles`, `PATCH /bundles/:id` | Developer | Adds or changes a bundle: `name`, `price_cents`, `plugin_ids` |
 | `GET /bundles`, `GET /bundles/:id` | Any | The bundles |
 | `POST /purchases` | Seller | Reports a sale that uses no credit, of one plugin or of a bundle's: `customer_email`, `reference`, `plugin_ids`, `paid_cents` |
-| `GET /purchases?customer_id=&reference=` | Any | The caller's own purchases or sales. The developer sees all. A reseller can't filter by `customer_id`, and is never shown one |
+| `GET /purchases?customer_id=&customer_email=&reference=` | Any | The caller's own purchases or sales. The developer sees all. A reseller can't filter by `customer_id`, and is never shown one |
 | `GET /purchases/:id` | The same | One purchase, with each line's state, share and value left, and the credit that it took, carried and passed on |
 | `GET /customers/:id/plugins` | That customer, developer | The plugins that they have, or are promised |
 | `GET /customers/:id/quotes/:bundle_id` | That customer, developer | The price to complete a bundle, and the lines that count toward it, with what each would carry from earlier completions |
@@ -50,10 +51,12 @@ Every route but `GET /healthz` takes a bearer token. Amounts are whole cents, in
 | `POST /plugins/:id/release` | Developer | Fulfills the title's promised lines |
 | `POST /plugins/:id/cancel` | Developer | Refunds the title's share of every sale |
 | `GET /undelivered` | Developer | What's been paid for each promised title, and the total |
-| `GET /refunds?is_paid=&purchase_id=` | Any | The refunds of the purchases that the caller can see |
+| `GET /refunds?is_paid=&purchase_id=&customer_email=` | Any | The refunds of the purchases that the caller can see |
 | `POST /refunds/:id/paid` | Its seller, developer | Records that the money has been sent back |
 
 A list has up to 100 `items`, or `limit`, and a `next` to pass as `after`. A refusal has an `error`, and often a `code`, such as `price_changed`, `bundle_changed`, `nothing_missing`, `too_many_lines`, `reference_taken`, `already_refunded` or `not_promised`. A query parameter that's unknown or empty gets 400, with its name in `field`. Refund, paid, release, cancel and token take no body, and any but `{}` gets 400.
+
+`customer_email` finds a customer by their whole address, whatever its capitals. Percent-encode it, since a bare `+` is a space. An address that no customer has gets 404 `unknown_customer`, and a customer with nothing to list gets 200 and no items. A reseller also gets that 404 for anyone they haven't sold to, and a customer for anyone else.
 
 **A store should send each write with an `Idempotency-Key` header.** When many clients write at once, a few may get 503. Send such a write again under the same key, and it's done only once. The exception is a request for a token, which issues a new one each time.
 
@@ -90,9 +93,10 @@ The database refuses any commit that would break one of these:
 The proofs take it that a line's credits and refunds fit in its share, and that no more of it can be carried than is credited. That's checked as each line is loaded.
 
 ### Only tested
-- **Amounts, from request to reply.** Generated histories of sales by three sellers, completions, refunds, payouts, releases, cancellations and changes to prices and bundles are compared with a model that follows each cent from holder to holder, and takes only ids from the server. Some are chains of upgrades, refunded in any order. After each step it checks every receipt, each caller's lists, the bundles and the undelivered report. It checks rule 11 at each quote that it applies to, and ends by refunding everything (12). At each completion it also checks that the few lines that a checkout loads give the same answer as all of them, at small limits. Another test searches for a request that gets a 500.
+- **Amounts, from request to reply.** Generated histories of sales by three sellers, completions, refunds, payouts, releases, cancellations and changes to prices and bundles are compared with a model that follows each cent from holder to holder, and takes only ids from the server. Some are chains of upgrades, refunded in any order. After each step it checks every receipt, each caller's lists, whole and by each customer's address, the bundles and the undelivered report. It checks rule 11 at each quote that it applies to, and ends by refunding everything (12). At each completion it also checks that the few lines that a checkout loads give the same answer as all of them, at small limits. Another test searches for a request that gets a 500.
 - **Older data.** A test upgrades and refunds a completion that was recorded before credit could be carried.
 - **Which sales are one customer's.** Each letter of most alphabets is tried in an address, in capitals and with its accent apart.
+- **Finding by address (13, 14).** Sales and their refunds are found by odd addresses and the longest one, and a first sale is looked up as it arrives. Other tests check that no row changes, that other refusals come before the 404, and that someone else's customer gets the same reply as an unknown address (7).
 - **What's refused (10).** Two tests find every route by themselves, send it bodies and query parameters that it doesn't take, and check that no row changes. Another does that for each wrong list of a small bundle's titles.
 - **Large checkouts and cancellations (4, 9).** Scripts check out with 10,001 lines of credit and with 10,000, and refund that for a customer with 99,800 while other sales arrive. Another carries 10,000 lines into an upgrade, and refunds that while other sales arrive. slow/slow_checkout.py refunds a checkout that was slow, and slow/long_chain.py carries 10,000 lines through 99 upgrades. A test cancels a title with one more line than a batch holds.
 - **Who can reach what.** A test finds every route by itself, and tries it as another customer, another reseller and with a forged token.
