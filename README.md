@@ -64,24 +64,31 @@ A list has up to 100 `items`, or `limit`, and a `next` to pass as `after`. A ref
 The numbers are those of the rules in NOTES.md.
 
 ### Proved
-These hold for every input, of the functions that work out amounts from plain lists of titles and lines. Loading the right rows for them, and saving and sending their answers, is only tested, apart from what the database checks below.
-- A quote draws once on each line for one of the bundle's uncanceled titles, in the order given. It takes first the cents that were found to be held by completions that it upgrades, and then those that aren't credited, unless the line's purchase is refunded. It takes no others (1). Each credit names its line, purchase and plugin, the value that the line had left, and how much is carried. Finding which completions a bundle upgrades, and what they hold, is only tested.
-- A line's carried cents are taken from its holders in the order given, and from none beyond what it holds. That order, where a refund sends the cents back to, and `passed_on_cents` are only tested.
-- If the bundle has every plugin that a customer has, and all of their held cents were found to be carriable, the price is the bundle's less their lines' shares that haven't been refunded, or 0 (11).
-- A completion price is the bundle's price less all that those lines could give, and never below zero. The price and the credit add up to the bundle's price (2). A quote lists just the titles that the customer lacks, with the sum of their list prices, and there's none only if they lack nothing.
+A purchase has a *line* for each of its titles, and a line's *share* is its part of the money paid for that purchase. Credit stays in the share of the line that first paid it, and the completion that took it *holds* it.
+
+**Amounts.** These are proved of the calculations, for any titles and lines that they're given. Loading the right lines, oldest first, and saving and sending the answers, is only tested, apart from what the database checks below.
+- A quote uses each line for one of the bundle's uncanceled titles once, in order, until the price is met. From each it takes the cents held by completions that it upgrades, and then the uncredited ones, unless that purchase was refunded. It takes no others (1). That's proved of one quote. That two checkouts can't hold the same cent is checked by the database.
+- An upgrade takes no more from an earlier completion than it holds (1).
+- A completion price is the bundle's price less all the credit that's available, and never below zero. The price and the credit taken add up to the bundle's price (2).
+- If a bundle has every plugin that a customer has, they're quoted its price less all that they've paid and not been refunded, or 0 (11). This assumes that all of their held credit is found to count toward it.
+- A quote lists just the titles that the customer lacks, and what those cost singly. Someone who lacks none has no quote.
 - A customer has a plugin just when an unrefunded purchase covers it and it isn't canceled. Refunding a purchase removes just the plugins that no other purchase covers (3).
-- The shares of a sale or a completion add up to exactly what was paid (5). Each of a sale's is less than a cent from its proportion by list price, or from an even part if all are free. A completion's are as close to their proportion by what's left to pay for each title, and none is more than that, given that a bundle lists no title twice. Which shares get the odd cents is only tested.
+- The shares of a sale or a completion add up to exactly what was paid (5).
+- A sale is shared by list price, or evenly if its titles are all free. A completion is shared by what's left to pay for each title, and no title gets more than that, provided that the bundle lists it once. Each share is right to within a cent. Which get the odd cents is only tested.
 - A canceled title takes its part off a bundle's price, to within a cent, and the price never rises.
-- What's refunded for a canceled title comes to exactly its share (4). A refunded purchase returns each other share, less what's paying for a bundle. No line returns more than its share (5). Each repayment names its line, purchase and plugin.
-- Canceling refunds the sum of the lines' shares, less their earlier refunds (6). That the undelivered report's SQL shows this sum is only tested.
+- A canceled title's refunds come to exactly its share (4). A refunded purchase returns its other shares, less what completions hold. No line returns more than its share (5).
+- Canceling a title refunds all of its shares, less their earlier refunds (6). That `GET /undelivered` shows this sum is only tested.
+- Each credit and refund names the right line, purchase and plugin. A quote's credit also has the value that its line had left, and how much is carried.
 
-Two things are proved of the handlers, up to what they pass on to be saved. That a good checkout is accepted, and can be refunded, is only tested.
-- A checkout that names its titles adds lines for exactly those, or adds none (8).
-- No quote or checkout takes cents from more than 10,000 lines, and no checkout or refund calls the function that loads a whole history (9).
+The rest of an upgrade is only tested: finding which completions a bundle upgrades and what they hold, which of them gives first, where a refund sends the cents back to, and `passed_on_cents`.
 
-Of who sees what (7), two things are proved:
-- Every route, including any that's added later, takes only the developer's role, unless it's `GET /healthz` or one of the 13 that src/main.stet lists, which take a signed-in caller. That a token gets the right role, that a customer can't use the three of those that write, and what the 13 show to whom, is only tested.
-- The record that shows a reseller a purchase or a refund is the same whatever the customer's id is. That each route makes it for the real caller is only tested.
+**Checkouts.** These are proved of what a request hands over to be saved. That a good checkout is accepted, only at the quoted price, and can be refunded, is only tested.
+- A checkout that names its titles buys exactly those, or nothing (8).
+- No quote or checkout takes credit from more than 10,000 lines (9). No checkout or refund uses the query that loads a customer's whole history.
+
+**Who sees what (7).** That a customer sees only their own purchases, and a reseller only their own sales, is only tested. So is that a token gets the right role, and that a customer can't report a sale, refund one or mark a refund as paid. Two parts are proved:
+- Only the developer can call a route, including any that's added later, unless it's `GET /healthz` or one of the 13 that src/main.stet lists. Those 13 need a signed-in caller.
+- A purchase or a refund that's prepared for a reseller doesn't show the customer's id. That each route prepares it for the real caller is only tested.
 
 ### Checked at run time
 The database refuses any commit that would break one of these:
@@ -90,7 +97,7 @@ The database refuses any commit that would break one of these:
 - A new credit comes from the same customer's earlier line, for an uncanceled title that the completion covers. Either that line's purchase is unrefunded, or the cents are carried from an earlier completion whose uncanceled titles the new one all has (1). Credits from before this rule was added weren't rechecked.
 - No line, credit or refund is deleted, and no line is edited. A credit keeps its purchase, line, amount and source. A purchase keeps its parties, reference, bundle and amounts, and is refunded once. A refund keeps its amount, and is marked as paid once.
 
-The proofs take it that a line's credits and refunds fit in its share, and that no more of it can be carried than is credited. That's checked as each line is loaded.
+The proofs take it that a line's credits and refunds fit in its share, and that no more of it can be carried than is credited. That's checked as each line is loaded. The proof of rule 11 also relies on the database's check that each line's refunds are exactly what's due.
 
 ### Only tested
 - **Amounts, from request to reply.** Generated histories of sales by three sellers, completions, refunds, payouts, releases, cancellations and changes to prices and bundles are compared with a model that follows each cent from holder to holder, and takes only ids from the server. Some are chains of upgrades, refunded in any order. After each step it checks every receipt, each caller's lists, whole and by each customer's address, the bundles and the undelivered report. It checks rule 11 at each quote that it applies to, and ends by refunding everything (12). At each completion it also checks that the few lines that a checkout loads give the same answer as all of them, at small limits. Another test searches for a request that gets a 500.
