@@ -1,5 +1,7 @@
 """Starts the built program, and calls it. The scripts beside this one import it."""
 import contextlib
+import functools
+import http.client
 import json
 import os
 import subprocess
@@ -28,6 +30,24 @@ def call(method, path, body=None, port=PORT, token=TOKEN, key=None):
             return reply.status, json.load(reply)
     except urllib.error.HTTPError as refusal:
         return refusal.code, json.load(refusal)
+
+
+@functools.cache
+def connection(number):
+    return http.client.HTTPConnection("127.0.0.1", PORT, timeout=600)
+
+
+def send(number, method, path, body=None, token=TOKEN, key=None):
+    """Sends a request on one of the connections that are kept open, and doesn't wait for its reply."""
+    headers = {"authorization": f"Bearer {token}", "content-type": "application/json"}
+    if key:
+        headers["idempotency-key"] = key
+    connection(number).request(method, path, None if body is None else json.dumps(body), headers)
+
+
+def receive(number):
+    reply = connection(number).getresponse()
+    return reply.status, json.load(reply)
 
 
 def ok(method, path, body=None, key=None):
