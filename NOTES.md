@@ -19,6 +19,7 @@
 12. Once all of a customer's purchases are refunded, in any order, each one's refunds come to exactly what it paid.
 13. A seller who reports a sale can find it, and its refunds, by the address that they reported.
 14. Looking up an address changes nothing, and adds no account.
+15. Writes that are sent at once are answered as if one had come first. So a sale isn't lost to its customer's sign-up.
 
 ## Other rules
 **Requests**

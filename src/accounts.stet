@@ -51,11 +51,12 @@ pub fn find_or_add_customer(edit tx: Tx, seller: Seller, email: Email) -> Int {
   stored = stored_form(email)
   if tx.one<Int>("select id from {buyers} where email = {stored}") is some(id) { return id }
 
-  row.required(
-    tx.execute_one<Int>(
-      "insert into {buyers} (email, role) values ({stored}, 'customer') returning id"
-    )
-  )
+  // If the account has been added since this transaction began, `on conflict` has the transaction
+  // run again, and find it. A plain insert could be refused instead.
+  row.required(tx.execute_one<Int>("""
+    insert into {buyers} (email, role) values ({stored}, 'customer')
+    on conflict (email, role) do nothing returning id
+    """))
 }
 
 // Returns a page of these rows or, given an address, of those that have its customer's id. A known
