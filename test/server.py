@@ -63,6 +63,12 @@ def timed(method, path, body=None, key=None):
     return reply
 
 
+def psql(statements):
+    """Runs these on the server's database, and returns the rows as lines."""
+    command = ["psql", "-qAt", "-v", "ON_ERROR_STOP=1", os.environ["DATABASE_URL"], "-c", statements]
+    return subprocess.run(command, check=True, capture_output=True, text=True).stdout.splitlines()
+
+
 def add_plugin(name, price_cents, status="released"):
     return ok("POST", "/plugins", dict(name=name, price_cents=price_cents, status=status))["id"]
 
