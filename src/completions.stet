@@ -99,7 +99,7 @@ fn complete(developer: Developer, edit tx: Tx, id: Int, new: NewCompletion) -> C
   customer = customers.find(edit tx, user, id)
 
   // A repeat would otherwise be told that nothing is missing, as if it had never been sold.
-  purchases.refuse_repeat(edit tx, developer, new.reference)
+  purchases.refuse_repeat(edit tx, user, new.reference)
 
   offer = quote_for(edit tx, customer, new.bundle_id)
   if new.plugin_ids is some(named) and not offer.is_for(named) {

@@ -8,7 +8,7 @@ import server/http { Created }
 import server/owned
 import server/row_ids { Id }
 import server/verbs { Verbs }
-import ./access { Developer, Purchases, Seller, User }
+import ./access { Purchases, Seller, User }
 import ./accounts { Email }
 import ./ledger
 import ./lines { Line, State }
@@ -125,10 +125,10 @@ fn reference_taken() -> error.Error {
   error.conflict("that sale is already recorded", code: "reference_taken")
 }
 
-pub fn refuse_repeat(edit tx: Tx, developer: Developer, reference: Reference) {
+pub fn refuse_repeat(edit tx: Tx, seller: User, reference: Reference) {
   earlier = tx.one<Int>("""
-    select id from {access.all_sales(developer)}
-    where reference = {reference} and seller_id = {access.developer_id}
+    select id from {access.visible_purchases(seller)}
+    where reference = {reference} and seller_id = {access.account_id(seller)}
     """)
   if earlier is not none { fail reference_taken() }
 }
@@ -173,6 +173,10 @@ fn report_sale(seller: Seller, edit tx: Tx, new: NewSale) -> Created<Receipt> {
   if new.plugin_ids.is_empty() { fail error.bad_request("a sale needs a plugin") }
 
   shares = titles.share_out(new.paid_cents, plugins.find_titles(edit tx, new.plugin_ids))
+
+  // This comes first, or its time would show whether the address had an account.
+  refuse_repeat(edit tx, seller.caller, new.reference)
+
   customer_id = accounts.find_or_add_customer(edit tx, seller, new.customer_email)
   purchase = record(edit tx, access.sales(seller), shares, NewPurchase {
     customer_id,
