@@ -4,9 +4,46 @@
 It compares how often each table is searched, and how many of its rows are read and written. That
 shows a difference that's too small to time on a busy machine.
 """
+import itertools
+import os
+import subprocess
 import time
+from concurrent.futures import ThreadPoolExecutor
 
 from server import add_plugin, add_reseller, call, ok, psql, running, sale
+
+races = itertools.count()
+
+
+def sell(seller, name, reference, plugin_ids=(1,)):
+    return call("POST", "/purchases", sale(f"{name}@example.com", reference, plugin_ids, 500), token=seller)
+
+
+def look_up(caller, path, name, rest=""):
+    return call("GET", f"{path}?customer_email={name}@example.com{rest}", token=caller)
+
+
+def await_sessions(count, condition):
+    query = f"select count(*) from pg_stat_activity where datname = current_database() and {condition}"
+    deadline = time.monotonic() + 30
+    while psql(query) != [str(count)]:
+        assert time.monotonic() < deadline, query
+
+
+def lose_a_race(seller, name):
+    """Sells under the reference of a sale that's still being recorded, which a lock holds up."""
+    reference = f"race{next(races)}"
+    command = ["psql", "-q", os.environ["DATABASE_URL"]]
+    with ThreadPoolExecutor(2) as pool, subprocess.Popen(command, stdin=subprocess.PIPE, text=True) as session:
+        print("begin; lock line in share mode;", file=session.stdin, flush=True)
+        await_sessions(1, "query like 'lock line%' and state = 'idle in transaction'")
+        winner = pool.submit(sell, seller, reference, reference)
+        await_sessions(1, "wait_event_type = 'Lock'")
+        loser = pool.submit(sell, seller, name, reference)
+        await_sessions(2, "wait_event_type = 'Lock'")
+    assert winner.result()[0] == 201
+    return loser.result()
+
 
 with running():
     # Plans mustn't change between two requests that are compared.
@@ -21,12 +58,6 @@ with running():
     shop, rival = add_reseller("shop@example.com"), add_reseller("rival@example.com")
     eve = ok("POST", "/accounts", dict(email="eve@example.com", role="customer"))
     customer = ok("POST", f"/accounts/{eve['id']}/token")["token"]
-
-    def sell(seller, name, reference, plugin_ids=ids[:1]):
-        return call("POST", "/purchases", sale(f"{name}@example.com", reference, plugin_ids, 500), token=seller)
-
-    def look_up(caller, path, name, rest=""):
-        return call("GET", f"{path}?customer_email={name}@example.com{rest}", token=caller)
 
     # The shop has sold nothing to Ann or Bob, and all that it may to Cal and Dee.
     for n in range(300):
@@ -45,6 +76,7 @@ with running():
 STRANGERS, REGULARS = ["ann", "bob"], ["cal", "dee"]
 REFUSALS = {
     "a used reference": (409, STRANGERS, lambda name: sell(shop, name, "0")),
+    "a raced reference": (409, STRANGERS, lambda name: lose_a_race(shop, name)),
     "an unknown plugin": (400, STRANGERS, lambda name: sell(shop, name, "new", [0])),
     "a lookup of purchases": (404, STRANGERS, lambda name: look_up(shop, "/purchases", name)),
     "a lookup of refunds": (404, STRANGERS, lambda name: look_up(shop, "/refunds", name)),
@@ -58,8 +90,7 @@ REFUSALS = {
 
 def count_work():
     # A connection reports its counts as it closes, and Postgres 14 takes half a second to show them.
-    while psql("select from pg_stat_activity where datname = current_database() and pid <> pg_backend_pid()"):
-        time.sleep(0.01)
+    await_sessions(0, "pid <> pg_backend_pid()")
     if psql("show server_version")[0].startswith("14"):
         time.sleep(0.6)
     rows = psql("""
