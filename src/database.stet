@@ -375,5 +375,14 @@ pub Migrations is db.Schema {
               where purchase_id = new.id and plugin_id = line.plugin_id) is null)
         """,
     ),
+
+    // This finds one seller's sales to a customer, without reading any other's.
+    db.step(
+      "index_purchase_by_parties",
+      """
+        create index concurrently if not exists purchase_by_parties
+        on purchase (seller_id, customer_id)
+        """,
+    ),
   ]
 }

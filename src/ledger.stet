@@ -153,11 +153,13 @@ pub fn lines_of_plugin(edit tx: Tx, _: Developer, plugin_id: Int, after_id: Int)
     """)
 }
 
+// The customer's id is in a subquery, or Postgres would plan by how much they've bought from other
+// sellers, which the time of a refusal would show.
 pub fn count_lines(edit tx: Tx, customer_id: Int, seller_id: Int) -> Int {
   row.required(tx.one<Int>("""
     select count(*) from {access.all_lines()}
     join {access.all_purchases()} on purchase.id = line.purchase_id
-    where purchase.customer_id = {customer_id} and purchase.seller_id = {seller_id}
+    where purchase.customer_id = (select {customer_id}) and purchase.seller_id = {seller_id}
     """))
 }
 
