@@ -162,6 +162,13 @@ pub fn sales(seller: Seller) -> sql.Writable<Purchases, sql.Everyone> {
 
 pub fn all_sales(_: Developer) -> sql.Writable<Purchases, sql.Everyone> { Purchases.rows() }
 
+pub type ReferenceLocks {}
+ReferenceLocks is tables.Shared { name = "reference_lock" }
+
+pub fn reference_locks(seller: Seller) -> sql.Writable<ReferenceLocks, sql.Everyone> {
+  ReferenceLocks.rows().restrict_to("seller_id = {account_id(seller.caller)}")
+}
+
 // ## The ledger
 // These have everyone's rows, so package.stet lets only ledger.stet call them.
 

@@ -384,5 +384,17 @@ pub Migrations is db.Schema {
         on purchase (seller_id, customer_id)
         """,
     ),
+
+    // A reported sale adds its row here before it does anything that depends on the customer, so
+    // that another under the same reference waits. It's only a lock, so older sales need no row.
+    db.step(
+      "create_reference_lock",
+      """
+        create table reference_lock (
+          seller_id bigint not null,
+          reference text not null,
+          primary key (seller_id, reference))
+        """,
+    ).ignorable(),
   ]
 }

@@ -133,6 +133,16 @@ pub fn refuse_repeat(edit tx: Tx, seller: User, reference: Reference) {
   if earlier is not none { fail reference_taken() }
 }
 
+// If another sale is being reported under this reference, this waits for it. Once that's recorded,
+// the transaction is run again, and finds it.
+fn lock_reference(edit tx: Tx, seller: Seller, reference: Reference) {
+  tx.execute("""
+    insert into {access.reference_locks(seller)} (seller_id, reference)
+    values ({access.account_id(seller.caller)}, {reference})
+    on conflict (seller_id, reference) do nothing
+    """)
+}
+
 // A quote reads all of a customer's lines. Each seller has its own count, or a reseller
 // could fill what's left to learn how much was bought elsewhere, and to stop anyone else's sales.
 const max_lines_per_customer = 10_000
@@ -170,11 +180,17 @@ data NewSale is Json {
 // The sale has already happened, so it's recorded at whatever was paid, even if the customer has
 // some of its plugins. If one has been canceled since, its share is refunded at once.
 fn report_sale(seller: Seller, edit tx: Tx, new: NewSale) -> Created<Receipt> {
+  // Otherwise the time of a refusal would show whether the address had an account.
+  claim before accounts.find_or_add_customer(_, _, _) {
+    lock_reference(reference: new.reference) called
+      and refuse_repeat(reference: new.reference) returned _
+  }
+
   if new.plugin_ids.is_empty() { fail error.bad_request("a sale needs a plugin") }
 
   shares = titles.share_out(new.paid_cents, plugins.find_titles(edit tx, new.plugin_ids))
 
-  // This comes first, or its time would show whether the address had an account.
+  lock_reference(edit tx, seller, new.reference)
   refuse_repeat(edit tx, seller.caller, new.reference)
 
   customer_id = accounts.find_or_add_customer(edit tx, seller, new.customer_email)
