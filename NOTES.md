@@ -11,7 +11,7 @@
 4. A canceled title refunds exactly the share assigned to it at the sale.
 5. Nobody gets back more than they paid, and no money is lost: the shares of a sale add up to what was paid.
 6. What's shown as paid for undelivered work is what canceling every promised title would refund.
-7. A customer sees only their own purchases, and a reseller only their own sales. No refusal tells a reseller anything about what was bought elsewhere.
+7. A customer sees only their own purchases, and a reseller only their own sales. No refusal tells a reseller anything about what was bought elsewhere, by its words or by its time.
 8. A checkout that names its titles buys exactly those, or nothing.
 9. No checkout takes credit from more than 10,000 lines, and one that's accepted can be refunded, also while other sales arrive.
 10. A request that's refused for its body, its query, its titles or its number of lines changes nothing.

@@ -88,14 +88,23 @@ pub fn own_account(user: User) -> sql.Rows<Accounts> {
   Accounts.rows().where("id = {account_id(user)}").read_only()
 }
 
+type ResellerCustomers {}
+ResellerCustomers is tables.Shared { name = "reseller_customer" }
+
+pub data KnownCustomer is Row { id: Int, email: Text? }
+
 // The customers whom the caller knows of. That anyone else is one would show that they'd bought
-// elsewhere.
-pub fn known_customers(user: User) -> sql.Rows<Accounts> {
-  Accounts.rows().read_only().where("role = 'customer'").where(match role_of(user) {
-    :customer => "id = {account_id(user)}"
-    :reseller => "exists (select 1 from {visible_purchases(user)} where customer_id = account.id)"
-    :developer => "true"
-  })
+// elsewhere, and so would the time taken to read their account. The `limit` keeps Postgres from
+// looking an address up before it tests whose it is.
+pub fn known_customers(user: User) -> sql.Rows<KnownCustomer> {
+  match role_of(user) {
+    :customer => "select id, email from {own_account(user)} limit 1"
+    :reseller => """
+      select customer_id as id, email from {ResellerCustomers.rows()}
+      where seller_id = {account_id(user)}
+      """
+    :developer => "select id, email from {Accounts.rows()} where role = 'customer'"
+  }
 }
 
 // ## The catalog

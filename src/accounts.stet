@@ -26,7 +26,7 @@ pub type Email = Text where account.is_email(it), "must be an email address"
 
 // An address is kept in one spelling, so that sales through different stores find one customer.
 // Sigma has two small forms, and an accent may be a character of its own. If this changes, stored
-// addresses need a migration like respell_addresses.
+// addresses need a migration like respell_addresses, and so do their copies in reseller_customer.
 fn stored_form(email: Email) -> Text { unicode.nfc(unicode.lower(email).replace("ς", "σ")) }
 
 data NewAccount is Json { email: Email, role: Role }

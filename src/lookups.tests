@@ -1,8 +1,12 @@
 // Finding purchases and refunds by a customer's address.
 import keys
+import sql
 import tasks
+import server/db { Schema }
 import server/scenarios { Reply, anonymous }
 import server/test_db
+import ./database
+import ./main
 import ./scenes {
   Person, add_bundle, add_customer, add_plugin, add_reseller, by_address, cancel_title, check_out,
   column, developer, is_unknown_customer, refund, refuses_field, sell, test_keys, with_server,
@@ -142,6 +146,28 @@ test "a seller finds a sale and its refund by the address that they reported, ho
       expect column(shop.client.get(by_address("/purchases", email)), "items", "id") == [id]
       expect refunds_in(shop.client.get(by_address("/refunds", email))) == [(id, 7)]
     }
+  })
+}
+
+test "a reseller finds those they sold to before their customers were listed, and nobody else" {
+  older = database.Migrations.steps[..44]  // Those before index_purchase_by_parties.
+
+  // Shop sold to Ann twice, and the developer to Bo.
+  rows: Sql = """
+    with people as (
+        insert into account (role, email)
+        values ('reseller', 'shop@example.com'), ('customer', 'ann@example.com'), ('customer', 'bo@example.com')),
+      title as (insert into plugin (name, price_cents, status) values ('A', 0, 'released')),
+      sold as (
+        insert into purchase (customer_id, seller_id, reference, paid_cents)
+        values (3, 2, 'S1', 0), (3, 2, 'S2', 0), (4, 1, 'D1', 0))
+    insert into line (purchase_id, plugin_id, share_cents) values (1, 1, 0), (2, 1, 0), (3, 1, 0)
+    """
+  test_db.run(main.main, older, inserts: [rows], () => {
+    shop = scenes.with_token("shop", developer().post("/accounts/2/token", "").text_at("token"))
+    expect references(shop.get(by_address("/purchases", "ann@example.com"))) == ["S1", "S2"]
+    expect is_unknown_customer(shop.get(by_address("/purchases", "bo@example.com")))
+    expect scenes.is_conflict(sell(shop, "ann@example.com", "S1", [a], 0), "reference_taken")
   })
 }
 
