@@ -8,7 +8,7 @@ import server/test_db
 import ./ledger
 import ./plugins as catalog
 import ./pricing
-import ./scenes { Person, column, developer, test_keys, with_server }
+import ./scenes { Person, column, developer, is_conflict, test_keys, with_server }
 
 with scenarios
 with Keys, keys.KeyChecks = test_keys()
@@ -34,6 +34,7 @@ data Order {
   seller: Int,
   plugins: List<Int>,
   paid: Int,
+  bundle: Int? = none,
   credits: List<Taken> = [],
   is_refunded: Bool = false,
 }
@@ -99,7 +100,7 @@ fn Model.toggle(edit self, bundle_id: Int, plugin: Int) {
   body = json.object().put("plugin_ids", plugins).finish()
   reply = developer().patch("/bundles/{bundle_id}", body)
   if @canceled.has(plugin) {
-    expect scenes.is_conflict(reply, "plugin_canceled")
+    expect is_conflict(reply, "plugin_canceled")
   } else {
     expect reply.status() == 200
     @bundles[bundle_id].plugins = plugins.sorted()
@@ -243,7 +244,7 @@ fn Model.complete(edit self, customer: Person, bundle_id: Int) {
   offer = scenes.ask_price(customer, bundle_id)
   missing = plugins.filter(plugin => not @has(customer.id, plugin))
   if missing.is_empty() {
-    expect scenes.is_conflict(offer, "nothing_missing")
+    expect is_conflict(offer, "nothing_missing")
     return
   }
 
@@ -281,10 +282,17 @@ fn Model.complete(edit self, customer: Person, bundle_id: Int) {
 
   id = scenes.check_out(customer, bundle_id, "{@orders.size}", to_pay).int_at("id")
   for turn, i in spent { @cents[i].way.push(Taking { by: id, turn }) }
-  @add(
-    Order { id, customer: customer.id, seller: developer_id, plugins, paid: to_pay, credits },
-    shares,
-  )
+  order = Order {
+    id,
+    customer: customer.id,
+    seller: developer_id,
+    plugins,
+    paid: to_pay,
+    bundle: bundle_id,
+    credits,
+  }
+
+  @add(order, shares)
 }
 
 fn Model.refund(edit self, seller: Person, at: Int) {
@@ -441,6 +449,55 @@ fn Model.compare(self, customers: [Person], sellers: [Person]) {
   for order in @orders { @compare_receipt(order) }
 }
 
+// ## Using a reference again
+
+// Returns orders that differ from this one in one way at most.
+fn near_misses(order: Order, customers: [Person], plugins: [Int], bundles: [Int]) -> List<Order> {
+  var near = customers.map(customer => Order { ..copy order, customer: customer.id })
+  near.push(Order { ..copy order, paid: order.paid + 1 })
+  near.push(Order { ..copy order, plugins: order.plugins.reversed() })
+  for plugin in plugins {
+    others = order.plugins.filter(each => each != plugin)
+    near.push(Order { ..copy order, plugins: others + [plugin] })
+    near.push(Order { ..copy order, plugins: [plugin] })
+  }
+
+  if order.seller == developer_id {
+    near.push(Order { ..copy order, bundle: none })
+    near.append(bundles.map(bundle => Order { ..copy order, bundle }))
+  }
+
+  near
+}
+
+// A seller is told that a sale is already recorded just when that very sale is.
+fn send_again(seller: Person, customer: Person, reference: Str, recorded: Order, sent: Order) {
+  is_same = Order { ..copy sent, plugins: sent.plugins.sorted() } == recorded
+  code = if is_same { "reference_taken" } else { "reference_mismatch" }
+  Order { plugins, paid, .. } = sent
+  if sent.bundle is some(bundle) {
+    expect is_conflict(scenes.check_out_titles(customer, bundle, plugins, paid, reference), code)
+    if plugins == recorded.plugins {
+      expect is_conflict(scenes.check_out(customer, bundle, reference, paid), code)
+    }
+  } else {
+    email = customer.email.upper_ascii()
+    expect is_conflict(scenes.sell(seller.client, email, reference, plugins, paid), code)
+  }
+}
+
+fn Model.reuse_references(self, customers: [Person], sellers: [Person]) {
+  people = Map.of(customers + sellers, person => (person.id, person))
+  before = test_db.read_rows()
+  for at, order in @orders {
+    for sent in near_misses(order, customers, @prices.keys(), @bundles.keys()) {
+      send_again(people[order.seller], people[sent.customer], "{at}", order, sent)
+    }
+  }
+
+  expect test_db.read_rows() == before
+}
+
 // ## Histories
 
 type Choice = Int where 0 <= it < 4
@@ -508,6 +565,8 @@ fn play(steps: [Step]) {
 
     model.compare([ann, bo], sellers)
   }
+
+  model.reuse_references([ann, bo], sellers)
 
   // Canceling every promise refunds just what was shown as undelivered.
   shown = scenes.undelivered()
