@@ -20,6 +20,7 @@
 13. A seller who reports a sale can find it, and its refunds, by the address that they reported.
 14. Looking up an address changes nothing, and adds no account.
 15. Writes that are sent at once are answered as if one had come first. So a sale isn't lost to its customer's sign-up.
+16. A seller is told that a sale is already recorded only if that very sale is. A refused sale changes nothing, and adds no account.
 
 ## Other rules
 **Requests**
@@ -34,7 +35,9 @@
 - A payment is shared among its titles by their list prices when it's recorded, or evenly if they're all free. Odd cents go to the shares that rounding cut the most, and then to the lowest plugin id.
 - A reported sale is recorded at whatever was paid, even if the customer already has the plugin. If one of its titles has been canceled, that share is refunded at once.
 - A promised title can be sold singly, as a pre-order.
-- A seller can use each `reference` once, even after a refund.
+- A seller can use each `reference` once, even after a refund. A repeat of the purchase that has it gets 409 `reference_taken`, and anything else gets 409 `reference_mismatch`.
+- A reported sale repeats a reported sale with the same address, in any of its spellings, the same plugins, in any order, and the same `paid_cents`.
+- A checkout repeats a completion with the same customer, `bundle_id` and `paid_cents`. If it sends `plugin_ids`, they have to be the titles that the completion was sold with, even if one has since been canceled.
 - A customer is known by their email address, and their first sale adds their account. It's kept in lower case, with accents joined to their letters and ς as σ, so those spellings find one account. Where an older database has two accounts for one address, both keep their purchases and tokens, and new sales go to just one.
 - `ann+shop@` and `ann@` are two customers, and so are addresses at a domain and at its `xn--` form. Accounts can't be merged or renamed.
 
@@ -49,7 +52,7 @@
 - A quote reserves nothing, and a checkout is refused unless it pays the price as it is then. So a store should record the completion before it captures the payment.
 - A checkout may send `plugin_ids`: the titles in its quote's `shares`, in any order. If those aren't exactly the bundle's titles now, it gets 409 `bundle_changed`, even for an id that no plugin has. As with a sale's list, one that's empty, null or has an id twice gets 400.
 - A quote or a checkout that would take credit from more than 10,000 lines gets 409 `too_many_lines`. A line that would give no cents isn't counted, and one that gives carried cents is counted once.
-- A checkout's 409s come in this order: `reference_taken`, `nothing_missing`, `too_many_lines`, `bundle_changed`, `price_changed`, and `too_many_lines` for the developer's own count as a seller.
+- A checkout's 409s come in this order: `reference_taken` or `reference_mismatch`, `nothing_missing`, `too_many_lines`, `bundle_changed`, `price_changed`, and `too_many_lines` for the developer's own count as a seller.
 - There's no quote for a customer who has all of a bundle. So a bundle with no plugins isn't for sale, which is how to withdraw one.
 - A completion covers all of the bundle's titles. Its payment is shared by each title's part of the bundle's price, less the credit from that title. Credited money stays a share of the line that first paid it.
 

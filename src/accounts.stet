@@ -27,7 +27,7 @@ pub type Email = Text where account.is_email(it), "must be an email address"
 // An address is kept in one spelling, so that sales through different stores find one customer.
 // Sigma has two small forms, and an accent may be a character of its own. If this changes, stored
 // addresses need a migration like respell_addresses, and so do their copies in reseller_customer.
-fn stored_form(email: Email) -> Text { unicode.nfc(unicode.lower(email).replace("ς", "σ")) }
+fn stored_form(email: Str) -> Text { unicode.nfc(unicode.lower(email).replace("ς", "σ")) }
 
 data NewAccount is Json { email: Email, role: Role }
 data Account is Json, Row { id: Id<Accounts>, email: Text?, role: Role }
@@ -57,6 +57,15 @@ pub fn find_or_add_customer(edit tx: Tx, seller: Seller, email: Email) -> Int {
     insert into {buyers} (email, role) values ({stored}, 'customer')
     on conflict (email, role) do nothing returning id
     """))
+}
+
+// This doesn't look the address up, so its time can't show whether someone else has it. An older
+// database's second account for an address is still in another spelling.
+pub fn has_address(edit tx: Tx, seller: Seller, customer_id: Int, email: Email) -> Bool {
+  kept = tx.one<Text>(
+    "select email from {access.buyers(seller)} where id = {customer_id} and email is not null"
+  )
+  stored_form(row.required(kept)) == stored_form(email)
 }
 
 // Returns a page of these rows or, given an address, of those that have its customer's id. A known

@@ -83,6 +83,8 @@ test "every spelling of an address is stored alike" {
         expect stored_form(Email.of(spelling) else continue) == stored_form(typed)
       }
 
+      expect stored_form(stored_form(typed)) == stored_form(typed)
+
       // No two people's addresses are merged.
       expect unicode.name_key(stored_form(typed)) == unicode.name_key(typed)
     }

@@ -11,7 +11,7 @@ import ./ledger
 import ./money { Cents }
 import ./plugins { PluginIds }
 import ./pricing { Credit, Quote, Source }
-import ./purchases { NewPurchase, Receipt, Reference }
+import ./purchases { NewPurchase, Purchase, Receipt, Reference }
 import ./titles { Title }
 
 pub fn add_routes(edit router: http.Router<Text>) {
@@ -74,6 +74,13 @@ data NewCompletion {
 // A store that sends null has lost its list, and shouldn't have the check skipped unnoticed.
 NewCompletion is Json { null_is_none = false }
 
+fn NewCompletion.repeats(self, edit tx: Tx, customer_id: Int, earlier: Purchase) -> Bool {
+  if @plugin_ids is some(named) and not earlier.is_for(edit tx, named) { return false }
+  earlier.customer_id == customer_id
+    and earlier.bundle_id == some(@bundle_id)
+    and earlier.paid_cents == @paid_cents
+}
+
 // The developer's store sends this at checkout. The price is worked out again, in the transaction
 // that spends the credit, so two checkouts can't both use one quote's credit.
 fn complete(developer: Developer, edit tx: Tx, id: Int, new: NewCompletion) -> Created<Receipt> {
@@ -99,7 +106,9 @@ fn complete(developer: Developer, edit tx: Tx, id: Int, new: NewCompletion) -> C
   customer = customers.find(edit tx, user, id)
 
   // A repeat would otherwise be told that nothing is missing, as if it had never been sold.
-  purchases.refuse_repeat(edit tx, user, new.reference)
+  if purchases.find_by_reference(edit tx, user, new.reference) is some(earlier) {
+    fail purchases.used_reference(new.repeats(edit tx, id, earlier))
+  }
 
   offer = quote_for(edit tx, customer, new.bundle_id)
   if new.plugin_ids is some(named) and not offer.is_for(named) {

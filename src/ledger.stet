@@ -51,6 +51,12 @@ pub fn lines_of_purchase(edit tx: Tx, purchase_id: Int) -> List<Line> {
   tx.all<Line>("select * from {all_lines()} where purchase_id = {purchase_id} order by id")
 }
 
+pub fn plugins_of_purchase(edit tx: Tx, purchase_id: Int) -> Set<Int> {
+  Set.of(
+    tx.all<Int>("select plugin_id from {access.all_lines()} where purchase_id = {purchase_id}")
+  )
+}
+
 // The purchase's own lines, and those that it took credit from.
 pub fn lines_paying_for(edit tx: Tx, purchase_id: Int) -> List<Line> {
   steady_plans(edit tx)

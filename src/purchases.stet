@@ -6,6 +6,7 @@ import sql { Row }
 import server/db { Page, Tx }
 import server/http { Created }
 import server/owned
+import server/row
 import server/row_ids { Id }
 import server/verbs { Verbs }
 import ./access { Purchases, Seller, User }
@@ -121,16 +122,28 @@ pub data NewPurchase {
   credit_cents: Cents = 0,
 }
 
-fn reference_taken() -> error.Error {
-  error.conflict("that sale is already recorded", code: "reference_taken")
-}
-
-pub fn refuse_repeat(edit tx: Tx, seller: User, reference: Reference) {
-  earlier = tx.one<Int>("""
-    select id from {access.visible_purchases(seller)}
+pub fn find_by_reference(edit tx: Tx, seller: User, reference: Reference) -> Purchase? {
+  tx.one<Purchase>("""
+    select * from {access.visible_purchases(seller)}
     where reference = {reference} and seller_id = {access.account_id(seller)}
     """)
-  if earlier is not none { fail reference_taken() }
+}
+
+// Whether it was sold with just these titles, in any order.
+pub fn Purchase.is_for(self, edit tx: Tx, plugin_ids: PluginIds) -> Bool {
+  ledger.plugins_of_purchase(edit tx, @id.value) == Set.of(plugin_ids)
+}
+
+// A store drops a sale that's already recorded, so only a true repeat may be told that.
+pub fn used_reference(is_repeat: Bool) -> error.Error {
+  if is_repeat {
+    return error.conflict("that sale is already recorded", code: "reference_taken")
+  }
+
+  error.conflict(
+    "this sale wasn't recorded, since a different one has that reference",
+    code: "reference_mismatch",
+  )
 }
 
 // If another sale is being reported under this reference, this waits for it. Once that's recorded,
@@ -147,20 +160,20 @@ fn lock_reference(edit tx: Tx, seller: Seller, reference: Reference) {
 // could fill what's left to learn how much was bought elsewhere, and to stop anyone else's sales.
 const max_lines_per_customer = 10_000
 
-// Adds a purchase, with a line for each share.
+// Adds a purchase, with a line for each share. The caller has found its reference unused. If it's
+// been used since, `on conflict` has the transaction run again.
 pub fn record(
   edit tx: Tx,
   sales: sql.Writable<Purchases, sql.Everyone>,
   shares: [Share],
   new: NewPurchase,
 ) -> Purchase {
-  added = tx.execute_one<Purchase>("""
+  purchase = row.required(tx.execute_one<Purchase>("""
     insert into {sales} (customer_id, seller_id, reference, bundle_id, paid_cents, credit_cents)
     values ({new.customer_id}, {new.seller_id}, {new.reference}, {new.bundle_id}, {new.paid_cents},
       {new.credit_cents})
     on conflict (reference, seller_id) do nothing returning *
-    """)
-  purchase = added else fail reference_taken()
+    """))
   if ledger.count_lines(edit tx, new.customer_id, new.seller_id) + shares.size
       > max_lines_per_customer {
     fail error.conflict("that customer has too many lines from this seller", code: "too_many_lines")
@@ -177,13 +190,20 @@ data NewSale is Json {
   paid_cents: Cents,
 }
 
+fn NewSale.repeats(self, edit tx: Tx, seller: Seller, earlier: Purchase) -> Bool {
+  earlier.bundle_id is none
+    and earlier.paid_cents == @paid_cents
+    and earlier.is_for(edit tx, @plugin_ids)
+    and accounts.has_address(edit tx, seller, earlier.customer_id, @customer_email)
+}
+
 // The sale has already happened, so it's recorded at whatever was paid, even if the customer has
 // some of its plugins. If one has been canceled since, its share is refunded at once.
 fn report_sale(seller: Seller, edit tx: Tx, new: NewSale) -> Created<Receipt> {
   // Otherwise the time of a refusal would show whether the address had an account.
   claim before accounts.find_or_add_customer(_, _, _) {
     lock_reference(reference: new.reference) called
-      and refuse_repeat(reference: new.reference) returned _
+      and find_by_reference(reference: new.reference) returned none
   }
 
   if new.plugin_ids.is_empty() { fail error.bad_request("a sale needs a plugin") }
@@ -191,7 +211,9 @@ fn report_sale(seller: Seller, edit tx: Tx, new: NewSale) -> Created<Receipt> {
   shares = titles.share_out(new.paid_cents, plugins.find_titles(edit tx, new.plugin_ids))
 
   lock_reference(edit tx, seller, new.reference)
-  refuse_repeat(edit tx, seller.caller, new.reference)
+  if find_by_reference(edit tx, seller.caller, new.reference) is some(earlier) {
+    fail used_reference(new.repeats(edit tx, seller, earlier))
+  }
 
   customer_id = accounts.find_or_add_customer(edit tx, seller, new.customer_email)
   purchase = record(edit tx, access.sales(seller), shares, NewPurchase {

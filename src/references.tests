@@ -1,7 +1,11 @@
 // What a seller is told when they use a reference again.
 import keys
+import sql
+import server/db { Schema }
 import server/scenarios { Reply }
 import server/test_db
+import ./database
+import ./main
 import ./scenes {
   add_bundle, add_customer, add_plugin, add_reseller, check_out, check_out_titles, developer,
   is_conflict, refund, sell, test_keys, with_server,
@@ -69,5 +73,21 @@ test "a mismatch comes after an unknown plugin or customer, and before an unknow
     expect sell(developer(), ann.email, "D1", [99], 10_000).text_at("code") == "unknown_plugin"
     expect check_out(scenes.Person { ..copy ann, id: 99 }, 99, "D1", 0).status() == 404
     expect is_mismatch(check_out(ann, 99, "D1", 0))
+  })
+}
+
+test "a sale to an older database's second account for an address is repeated in any spelling" {
+  rows: Sql = """
+    with people as (
+        insert into account (role, email)
+        values ('customer', 'jose\u{301}@example.com'), ('customer', 'jos\u{e9}@example.com')),
+      title as (insert into plugin (name, price_cents, status) values ('A', 0, 'released')),
+      sold as (insert into purchase (customer_id, seller_id, reference, paid_cents) values (2, 1, 'D1', 0))
+    insert into line (purchase_id, plugin_id, share_cents) values (1, 1, 0)
+    """
+  test_db.run(main.main, database.Migrations.steps, inserts: [rows], () => {
+    for name in ["jose\u{301}", "JOS\u{c9}"] {
+      expect is_taken(sell(developer(), "{name}@example.com", "D1", [1], 0))
+    }
   })
 }
