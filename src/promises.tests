@@ -123,19 +123,23 @@ test "a canceled title refunds every line, even if one batch can't hold them" {
   with_server(() => {
     tape = add_plugin("Tape", 10_000, :promised)
 
-    // A batch's worth are written directly, since sending each would take minutes.
+    // A batch's worth are written directly, since sending each would take minutes. That's done in
+    // parts, since a test's statement is cut off after about 20 seconds.
     with db.Pool = db.new_pool(), db.Db = test_db.of_scene() {
-      _ = db.execute("""
-        with buyers as (
-          insert into account (role, email)
-          select 'customer', n || '@example.com' from generate_series(1, {ledger.batch_size}) n
-          returning id, email
-        ), sold as (
-          insert into purchase (customer_id, seller_id, reference, paid_cents)
-          select id, 1, email, 100 from buyers returning id
-        )
-        insert into line (purchase_id, plugin_id, share_cents) select id, {tape}, 100 from sold
-        """)
+      for first in 1..=10 {
+        _ = db.execute("""
+          with buyers as (
+            insert into account (role, email)
+            select 'customer', n || '@example.com'
+            from generate_series({first}, {ledger.batch_size}, 10) n
+            returning id, email
+          ), sold as (
+            insert into purchase (customer_id, seller_id, reference, paid_cents)
+            select id, 1, email, 100 from buyers returning id
+          )
+          insert into line (purchase_id, plugin_id, share_cents) select id, {tape}, 100 from sold
+          """)
+      }
     }
 
     newest = sell(developer(), "ann@example.com", "newest", [tape], 100).int_at("id")
