@@ -271,3 +271,29 @@ test "a checkout that races a change to its bundle gets the titles that it named
     expect if is_sold { library(ann) == [echo, tape] } else { library(ann) == [echo] }
   })
 }
+
+// ## Bundles with no plugins
+
+fn is_not_for_sale(reply: Reply) -> Bool {
+  is_conflict(reply, "bundle_empty") and reply.text_at("error").contains("isn't for sale")
+}
+
+test "a withdrawn bundle isn't for sale, whether or not the customer had bought it" {
+  with_server(() => {
+    (a, t) = (add_plugin("A", 10_000), add_plugin("T", 10_000, :promised))
+    (ann, bo, duo) = (add_customer("ann"), add_customer("bo"), add_bundle("Duo", 15_000, [a, t]))
+    expect check_out(ann, duo, "D1", 15_000).status() == 201
+    expect is_conflict(ask_price(ann, duo), "nothing_missing")
+
+    expect set_titles(duo, []).status() == 200
+    expect is_not_for_sale(ask_price(ann, duo)) and is_not_for_sale(ask_price(bo, duo))
+    expect is_not_for_sale(check_out(bo, duo, "D2", 15_000))
+    expect is_not_for_sale(check_out_titles(bo, duo, [a, t], 15_000, "D2"))
+    expect is_conflict(check_out(ann, duo, "D1", 15_000), "reference_taken")
+    expect is_conflict(check_out(bo, duo, "D1", 15_000), "reference_mismatch")
+
+    solo = add_bundle("Solo", 10_000, [t])
+    expect cancel_title(t).status() == 200
+    expect is_not_for_sale(ask_price(bo, solo))
+  })
+}
