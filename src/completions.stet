@@ -8,6 +8,7 @@ import ./access { Developer, User }
 import ./bundles
 import ./customers { Customer }
 import ./ledger
+import ./lines
 import ./money { Cents }
 import ./plugins { PluginIds }
 import ./pricing { Credit, Quote, Source }
@@ -26,11 +27,21 @@ spec fn is_within_limit(credits: [Credit]) -> Bool {
   credits.count(credit => credit.cents > 0) <= 10_000
 }
 
+fn already_owned() -> error.Error {
+  error.conflict("the customer has all of that bundle", code: "nothing_missing")
+}
+
 fn quote_from(history: [Source], bundle_price: Cents, included: [Title]) -> Quote {
   claim if succeeds { is_within_limit(result.credits) }
 
-  offer = pricing.quote(bundle_price, included, history)
-    else fail error.conflict("the customer has all of that bundle", code: "nothing_missing")
+  // Nobody is said to have a bundle unless they've bought something in it.
+  claim before already_owned() {
+    any title in included {
+      any source in history { lines.covers(source.line, title.id) }
+    }
+  }
+
+  offer = pricing.quote(bundle_price, included, history) else fail already_owned()
   if offer.credits.count(credit => credit.cents > 0) > max_credited_lines {
     fail error.conflict("that would take credit from too many lines", code: "too_many_lines")
   }

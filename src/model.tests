@@ -244,7 +244,9 @@ fn Model.complete(edit self, customer: Person, bundle_id: Int) {
   offer = scenes.ask_price(customer, bundle_id)
   missing = plugins.filter(plugin => not @has(customer.id, plugin))
   if missing.is_empty() {
-    expect is_conflict(offer, "nothing_missing")
+    code = if plugins.is_empty() { "bundle_empty" } else { "nothing_missing" }
+    expect is_conflict(offer, code)
+    expect is_conflict(scenes.check_out(customer, bundle_id, "refused", 0), code)
     return
   }
 
@@ -665,6 +667,19 @@ test "they agree when a title's spent lines come before several that have value"
     :buy_one(0, 0, 2, :rival),
     :buy_one(0, 0, 2, :rival),
     :buy_one(0, 0, 2, :direct),
+    :complete(0, 1),
+  ]))
+}
+
+test "they agree on a bundle that loses all of its titles, and then gains one" {
+  with_server(() => play([
+    :complete(0, 1),
+    :toggle(1, 0),
+    :complete(0, 1),
+    :cancel(2),
+    :complete(0, 1),
+    :complete(3, 1),
+    :toggle(1, 1),
     :complete(0, 1),
   ]))
 }
