@@ -52,8 +52,8 @@
 - A quote reserves nothing, and a checkout is refused unless it pays the price as it is then. So a store should record the completion before it captures the payment.
 - A checkout may send `plugin_ids`: the titles in its quote's `shares`, in any order. If those aren't exactly the bundle's titles now, it gets 409 `bundle_changed`, even for an id that no plugin has. As with a sale's list, one that's empty, null or has an id twice gets 400.
 - A quote or a checkout that would take credit from more than 10,000 lines gets 409 `too_many_lines`. A line that would give no cents isn't counted, and one that gives carried cents is counted once.
-- A checkout's 409s come in this order: `reference_taken` or `reference_mismatch`, `nothing_missing`, `too_many_lines`, `bundle_changed`, `price_changed`, and `too_many_lines` for the developer's own count as a seller.
-- There's no quote for a customer who has all of a bundle. So a bundle with no plugins isn't for sale, which is how to withdraw one.
+- A checkout's 409s come in this order: `reference_taken` or `reference_mismatch`, `bundle_empty`, `nothing_missing`, `too_many_lines`, `bundle_changed`, `price_changed`, and `too_many_lines` for the developer's own count as a seller.
+- There's no quote for a customer who has all of a bundle. A bundle with no plugins isn't for sale, which is how to withdraw one, and a quote or a checkout for it gets 409 `bundle_empty`.
 - A completion covers all of the bundle's titles. Its payment is shared by each title's part of the bundle's price, less the credit from that title. Credited money stays a share of the line that first paid it.
 
 **Upgrades**

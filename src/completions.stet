@@ -41,6 +41,10 @@ fn quote_from(history: [Source], bundle_price: Cents, included: [Title]) -> Quot
     }
   }
 
+  if included.is_empty() {
+    fail error.conflict("that bundle has no plugins, so it isn't for sale", code: "bundle_empty")
+  }
+
   offer = pricing.quote(bundle_price, included, history) else fail already_owned()
   if offer.credits.count(credit => credit.cents > 0) > max_credited_lines {
     fail error.conflict("that would take credit from too many lines", code: "too_many_lines")
