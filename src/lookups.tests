@@ -2,6 +2,7 @@
 import keys
 import sql
 import tasks
+import unicode
 import server/db { Schema }
 import server/scenarios { Reply, anonymous }
 import server/test_db
@@ -145,6 +146,36 @@ test "a seller finds a sale and its refund by the address that they reported, ho
       expect refund(shop.client, id).status() == 200
       expect column(shop.client.get(by_address("/purchases", email)), "items", "id") == [id]
       expect refunds_in(shop.client.get(by_address("/refunds", email))) == [(id, 7)]
+    }
+  })
+}
+
+test "a long address finds its customer with its accents apart, on every route that takes one" {
+  with_sales((_, _) => {
+    for name in ["αλεξάνδρα.παπακωνσταντινοπούλου", "대한민국음악제작소"] {
+      expect name.size <= 64 and unicode.nfd(name).size > 64
+      apart = unicode.nfd("{name}@example.com")
+      id = sell(developer(), "{name}@example.com", name, [a], 10_000).int_at("customer_id")
+
+      expect references(developer().get(by_address("/purchases", apart))) == [name]
+      expect has_no_items(developer().get(by_address("/refunds", apart)))
+      found = developer().get("/accounts?email={apart.percent_encode()}")
+      expect column(found, "items", "id") == [id]
+      expect scenes.is_conflict(scenes.add_account(apart, "customer"), "email_taken")
+      expect sell(developer(), apart, "{name} 2", [a], 10_000).int_at("customer_id") == id
+    }
+  })
+}
+
+fn sell_to(name: Str) -> Reply { sell(developer(), "{name}@example.com", name, [a], 10_000) }
+
+test "an address is short enough if it fits as it's sent, or as it's kept" {
+  with_sales((_, _) => {
+    id = sell_to("e\u{301}".repeat(32)).int_at("customer_id")
+    expect sell_to("\u{e9}".repeat(32)).int_at("customer_id") == id
+    expect sell_to("\u{130}".repeat(32)).status() == 201
+    for name in ["e\u{301}".repeat(33), "\u{e9}".repeat(33), "a".repeat(65)] {
+      expect refuses_field(sell_to(name), "customer_email")
     }
   })
 }
