@@ -91,6 +91,32 @@ test "every spelling of an address is stored alike" {
   }
 }
 
+// Returns as many of the letter as fit in `size` bytes, after any a's that it takes to fill them.
+fn filled(letter: Str, size: Int) -> Text {
+  "a".repeat(size % letter.size) + letter.repeat(size / letter.size)
+}
+
+fn address_of(letter: Str, name_size: Int, size: Int) -> Text {
+  start = "{filled(letter, name_size)}@{"{filled(letter, 60)}.".repeat(3)}"
+  start + "a".repeat(size - start.size)
+}
+
+test "in any letter, the longest address is taken with its accents joined or apart, and no longer" {
+  // The second range has a sample of Korean's syllables, and the third has Japanese's.
+  (first, end) = each((0xc0, 0x2000), (0xac00, 0xad00), (0x3041, 0x30ff))
+  for code in first..end {
+    letter = stored_form("{Char.of(u32(code)) else continue}")
+    if not unicode.is_letter(letter.char_list()[0]) { continue }
+    if Email.of("{letter}@{letter}.com") is none { continue }
+
+    for (name_size, size, fits) in [(64, 254, true), (65, 254, false), (64, 255, false)] {
+      kept = address_of(letter, name_size, size)
+      expect (Email.of(kept) is not none) == fits
+      expect (Email.of(unicode.nfd(kept)) is not none) == fits
+    }
+  }
+}
+
 test "accounts that were stored in another spelling are still found" {
   older = database.Migrations.steps[..26]  // Those before respell_addresses.
 
