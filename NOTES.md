@@ -17,7 +17,7 @@
 10. A request that's refused for its body, its query, its titles or its number of lines changes nothing.
 11. If a bundle has every plugin that a customer has, they're quoted its price less all that they've paid and not been refunded, or 0 if that's more than the price.
 12. Once all of a customer's purchases are refunded, in any order, each one's refunds come to exactly what it paid.
-13. A seller who reports a sale can find it, and its refunds, by the address that they reported.
+13. A seller who reports a sale can find it, and its refunds, by the address that they reported, with its accents joined or apart, within README.md's limits on its length.
 14. Looking up an address changes nothing, and adds no account.
 15. Writes that are sent at once are answered as if one had come first. So a sale isn't lost to its customer's sign-up.
 16. A seller is told that a sale is already recorded only if that very sale is. A refused sale changes nothing, and adds no account.

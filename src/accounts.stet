@@ -22,7 +22,9 @@ pub fn add_routes(edit router: http.Router<Text>) {
   router.change("POST /accounts/:id/token", replace_token, key: :ignored)
 }
 
-pub type Email = Text where account.is_email(it), "must be an email address"
+// Joining accents can shorten an address, and lower case can lengthen it, so either form may fit.
+pub type Email = Text
+  where account.is_email(it) or account.is_email(stored_form(it)), "must be an email address"
 
 // An address is kept in one spelling, so that sales through different stores find one customer.
 // Sigma has two small forms, and an accent may be a character of its own. If this changes, stored
