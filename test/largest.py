@@ -24,6 +24,16 @@ with running():
     assert call("POST", "/purchases", sale("ann@example.com", "over", ids[:20], 0))[1]["code"] == "too_many_lines"
     ok("POST", "/purchases", sale("ann@example.com", "full", ids[:19], 0))
 
+    # A used reference is refused first, and one title in 500 tells a repeat from a mismatch.
+    for cut, code in (0, "reference_taken"), (1, "reference_mismatch"):
+        assert call("POST", "/purchases", sale("ann@example.com", "0", ids[cut:-1], 5_000_000))[1]["code"] == code
+        order = dict(bundle_id=bundle, reference="all", plugin_ids=ids[cut:], paid_cents=5_000_000)
+        assert call("POST", f"{customer}/completions", order)[1]["code"] == code
+
+    # An address's accents are joined before it's known to be short, and these also need sorting.
+    accented = "a" + "\u0301" * 5_000 + "\u0323" * 5_000 + "@example.com"
+    assert call("POST", "/purchases", sale(accented, "long", ids[:1], 0))[1]["field"] == "customer_email"
+
     timed("POST", f"/plugins/{ids[0]}/release")
     refunded = timed("POST", f"/plugins/{ids[1]}/cancel")["refunded_cents"]
     for purchase in earlier:
