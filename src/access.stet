@@ -93,9 +93,9 @@ ResellerCustomers is tables.Shared { name = "reseller_customer" }
 
 pub data KnownCustomer is Row { id: Int, email: Text? }
 
-// The customers whom the caller knows of. That anyone else is one would show that they'd bought
-// elsewhere, and so would the time taken to read their account. The `limit` keeps Postgres from
-// looking an address up before it tests whose it is.
+// The customers whom the caller knows of, each at least once. That anyone else is one would show
+// that they'd bought elsewhere, and so would the time taken to read their account. The `limit`
+// keeps Postgres from looking an address up before it tests whose it is.
 pub fn known_customers(user: User) -> sql.Rows<KnownCustomer> {
   match role_of(user) {
     :customer => "select id, email from {own_account(user)} limit 1"

@@ -399,20 +399,20 @@ pub Migrations is db.Schema {
 
     // Whom each reseller has sold to, with a copy of the address. So a reseller's lookup reads no
     // account, and its time can't show whether there is one. A trigger fills it, so that it also
-    // gets the sales of an older build that's still running. Seller 1 is the developer.
+    // gets the sales of an older build that's still running. It has a row for each sale, since a
+    // unique key would have those wait for the second step. Seller 1 is the developer.
     db.step(
       "create_reseller_customer",
       """
         create table reseller_customer (
           seller_id bigint not null,
           email text not null,
-          customer_id bigint not null,
-          primary key (seller_id, email));
+          customer_id bigint not null);
+        create index reseller_customer_by_email on reseller_customer (seller_id, email);
         create function add_reseller_customer() returns trigger language plpgsql as $$
           begin
             insert into reseller_customer (seller_id, email, customer_id)
-            select new.seller_id, email, id from account where id = new.customer_id
-            on conflict do nothing;
+            select new.seller_id, email, id from account where id = new.customer_id;
             return null;
           end $$;
         create trigger add_reseller_customer after insert on purchase
@@ -425,7 +425,6 @@ pub Migrations is db.Schema {
         insert into reseller_customer (seller_id, email, customer_id)
         select seller_id, email, customer_id
         from purchase join account on account.id = purchase.customer_id where seller_id <> 1
-        on conflict do nothing
         """,
     ).ignorable(),
   ]
