@@ -1,9 +1,5 @@
 # Notes
 
-## Open questions about the spec
-1. **May a reseller or a customer learn that an address is someone else's customer?** The ticket for `customer_email` gives 200 for a customer with nothing to list, and 404 for an unknown address. That would let anyone with a token test whether a person has bought elsewhere, which rule 7 forbids. So we kept the rule: a reseller gets the 404 for every address that they haven't sold to, and a customer for every address but their own. A mistyped address still gets 404, and the developer is answered just as the ticket says.
-2. **Should an address find both of its accounts, where an older database has two?** We find the one that a sale would go to, as the ticket says. So rule 13 doesn't cover the other account's older sales, which are still found by `reference` or `customer_id`.
-
 ## Rules that must always hold
 1. No cent of an earlier purchase is credited twice. At most one completion holds it at a time, and it's only carried to an upgrade of its holder.
 2. A completion price is never negative, and the price and the credit add up to the bundle's price.
@@ -28,6 +24,8 @@
 - On every route but `GET /healthz`, a query parameter that the route doesn't take, or that has an empty value, gets 400 with its name in `field`.
 - These 400s come after a 401, and a 403 for the caller's role, but before any row is looked for.
 - Purchases, lines, refunds and accounts are numbered across all sellers, so the gaps in someone's ids may show how many there are in all.
+- A write that's sent again under its `Idempotency-Key` gets 409 `already_done` if its first reply was over 1 MiB. It was recorded once.
+- `GET /healthz` gives 200 even while the database is down.
 
 **Sales**
 - The service moves no money. The developer's store and the resellers take it and return it.
@@ -39,12 +37,13 @@
 - A reported sale repeats a reported sale with the same address, in any of its spellings, the same plugins, in any order, and the same `paid_cents`.
 - A checkout repeats a completion with the same customer, `bundle_id` and `paid_cents`. If it sends `plugin_ids`, they have to be the titles that the completion was sold with, even if one has since been canceled.
 - A customer is known by their email address, and their first sale adds their account. It's kept in lower case, with accents joined to their letters and ς as σ, so those spellings find one account. Where an older database has two accounts for one address, both keep their purchases and tokens, and new sales go to just one.
-- `ann+shop@` and `ann@` are two customers, and so are addresses at a domain and at its `xn--` form. Accounts can't be merged or renamed.
+- `ann+shop@` and `ann@` are two customers, and so are addresses at a domain and at its `xn--` form. So are `IŞIK@` and `ışık@`, `STRASSE@` and `straße@`, and `o’b@` and `o'b@`. Accounts can't be merged or renamed.
 
 **Finding by address**
 - `customer_email` narrows `GET /purchases` to one customer's purchases, and `GET /refunds` to the refunds of those. An item has to match the other filters too.
 - The address is matched whole, and finds the customer that a sale reported with it would go to. A reseller's account isn't a customer. A value that isn't an email address gets 400.
-- An address gets 404 `unknown_customer` unless it's that of a customer whom the caller knows of. The developer knows of them all, a reseller of those they've sold to, even if it was refunded, and a customer of themselves. A known customer with nothing to list gets 200 and no items.
+- An address gets 404 `unknown_customer` unless it's that of a customer whom the caller knows of. The developer knows of them all, a reseller of those they've sold to, even if it was refunded, and a customer of themselves. So neither of those two learns that an address is someone else's customer. A known customer with nothing to list gets 200 and no items.
+- Where an older database has two accounts for an address, it finds only the one that new sales go to. Rule 13 doesn't cover the other's sales, which are found by `reference` or `customer_id`.
 - That 404 comes after every 401, 403 and 400, including the one for a bad `after`.
 
 **Completions**
@@ -74,7 +73,7 @@
 - A reseller isn't shown a `customer_id`, and gets 403 for filtering by one, since it would show whether an address was already a customer. They know a sale by their own `reference`.
 - Only a promised title can be released or canceled, and neither can be undone.
 - A canceled title leaves every bundle, whose price falls by that title's part of it.
-- Other writes wait for a large cancellation, which at 300,000 sales is for nearly 20 seconds. A larger one may get 503 until sales are quiet. A million sales take about a minute, and a cancellation has two at most.
+- Other writes wait for a large cancellation, which at 300,000 sales is for nearly 20 seconds. A larger one may get 503 until sales are quiet, and so may a release just after it. A million sales take about a minute, and a cancellation has two at most.
 
 **Limits**
 - An amount is at most 100,000,000 cents. A bundle or a sale has up to 500 plugins, and a customer up to 10,000 purchase lines from each seller.
