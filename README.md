@@ -54,9 +54,13 @@ Every route but `GET /healthz` takes a bearer token. Amounts are whole cents, in
 | `GET /refunds?is_paid=&purchase_id=&customer_email=` | Any | The refunds of the purchases that the caller can see |
 | `POST /refunds/:id/paid` | Its seller, developer | Records that the money has been sent back |
 
-A list has up to 100 `items`, or `limit`, and a `next` to pass as `after`. A refusal has an `error`, and often a `code`, such as `price_changed`, `bundle_changed`, `nothing_missing`, `too_many_lines`, `reference_taken`, `already_refunded` or `not_promised`. A query parameter that's unknown or empty gets 400, with its name in `field`. Refund, paid, release, cancel and token take no body, and any but `{}` gets 400.
+A list has up to 100 `items`, or `limit`, and a `next` to pass as `after`. A refusal has an `error`, and often a `code`, such as `price_changed`, `bundle_changed`, `bundle_empty`, `nothing_missing`, `too_many_lines`, `already_refunded` or `not_promised`. A query parameter that's unknown or empty gets 400, with its name in `field`. Refund, paid, release, cancel and token take no body, and any but `{}` gets 400.
 
-`customer_email` finds a customer by their whole address, whatever its capitals. Percent-encode it, since a bare `+` is a space. An address that no customer has gets 404 `unknown_customer`, and a customer with nothing to list gets 200 and no items. A reseller also gets that 404 for anyone they haven't sold to, and a customer for anyone else.
+A seller uses each `reference` once. 409 `reference_taken` means that this very sale or checkout is already recorded. 409 `reference_mismatch` means that a different one has the reference, and **this one wasn't recorded,** so send it under another.
+
+An address has up to 64 bytes before the @, and 254 in all. It has to fit those limits either as it's sent or as it's kept, which is in lower case, with accents joined to their letters.
+
+`customer_email` finds a customer by their whole address, whatever its capitals, and with its accents joined or apart. Percent-encode it, since a bare `+` is a space. An address that no customer has gets 404 `unknown_customer`, and a customer with nothing to list gets 200 and no items. A reseller also gets that 404 for anyone they haven't sold to, and a customer for anyone else.
 
 **A store should send each write with an `Idempotency-Key` header.** When many clients write at once, a few may get 503. Send such a write again under the same key, and it's done only once. The exception is a request for a token, which issues a new one each time.
 
@@ -71,7 +75,7 @@ A purchase has a *line* for each of its titles, and a line's *share* is its part
 - An upgrade takes no more from an earlier completion than it holds (1).
 - A completion price is the bundle's price less all the credit that's available, and never below zero. The price and the credit taken add up to the bundle's price (2).
 - If a bundle has every plugin that a customer has, they're quoted its price less all that they've paid and not been refunded, or 0 (11). This assumes that all of their held credit is found to count toward it.
-- A quote lists just the titles that the customer lacks, and what those cost singly. Someone who lacks none has no quote.
+- A quote lists just the titles that the customer lacks, and what those cost singly. Someone who lacks none has no quote. Nobody is told that they have all of a bundle unless they have at least one title in it.
 - A customer has a plugin just when an unrefunded purchase covers it and it isn't canceled. Refunding a purchase removes just the plugins that no other purchase covers (3).
 - The shares of a sale or a completion add up to exactly what was paid (5).
 - A sale is shared by list price, or evenly if its titles are all free. A completion is shared by what's left to pay for each title, and no title gets more than that, provided that the bundle lists it once. Each share is right to within a cent. Which get the odd cents is only tested.
@@ -101,11 +105,15 @@ The proofs take it that a line's credits and refunds fit in its share, and that 
 
 ### Only tested
 - **Amounts, from request to reply.** Generated histories of sales by three sellers, completions, refunds, payouts, releases, cancellations and changes to prices and bundles are compared with a model that follows each cent from holder to holder, and takes only ids from the server. Some are chains of upgrades, refunded in any order. After each step it checks every receipt, each caller's lists, whole and by each customer's address, the bundles and the undelivered report. It checks rule 11 at each quote that it applies to, and ends by refunding everything (12). At each completion it also checks that the few lines that a checkout loads give the same answer as all of them, at small limits. Another test searches for a request that gets a 500.
-- **Older data.** A test upgrades and refunds a completion that was recorded before credit could be carried.
-- **Which sales are one customer's.** Each letter of most alphabets is tried in an address, in capitals and with its accent apart.
+- **Used references (16).** At the end of each of those histories, every sale and checkout is sent again, as it was and with one thing changed. Only the same one may get `reference_taken`, and no row may change.
+- **Older data.** A test upgrades and refunds a completion that was recorded before credit could be carried. Others find a reseller's older sales by address, and repeat a sale to an account that's in an older spelling.
+- **Which sales are one customer's.** Each letter of most alphabets is tried in an address, in capitals and with its accent apart, and in the longest address and one that's a byte longer.
 - **Finding by address (13, 14).** Sales and their refunds are found by odd addresses and the longest one, and a first sale is looked up as it arrives. Other tests check that no row changes, that other refusals come before the 404, and that someone else's customer gets the same reply as an unknown address (7).
 - **What's refused (10).** Two tests find every route by themselves, send it bodies and query parameters that it doesn't take, and check that no row changes. Another does that for each wrong list of a small bundle's titles.
 - **Large checkouts and cancellations (4, 9).** Scripts check out with 10,001 lines of credit and with 10,000, and refund that for a customer with 99,800 while other sales arrive. Another carries 10,000 lines into an upgrade, and refunds that while other sales arrive. slow/slow_checkout.py refunds a checkout that was slow, and slow/long_chain.py carries 10,000 lines through 99 upgrades. A test cancels a title with one more line than a batch holds.
 - **Who can reach what.** A test finds every route by itself, and tries it as another customer, another reseller and with a forged token.
-- **What a reseller or another customer can work out.** Three scenes compare their replies from every route, byte for byte, as the purchases made elsewhere differ. They leave out what NOTES.md allows: how much of a reseller's own sale was credited, and the gaps in ids. A script checks that a reseller's refund isn't slowed by what was bought elsewhere. Nothing checks how long other replies take.
-- **Races, crashes and retries.** The scripts in test/ also run the built server at its limits and as two copies, and slow/popular_title.py cancels a title with 100,000 sales, which takes about 8 seconds. slow/million_sales.py uses the routes that read sales with a million of them.
+- **What a reseller or another customer can work out.** Three scenes compare their replies from every route, byte for byte, as the purchases made elsewhere differ. They leave out what NOTES.md allows: how much of a reseller's own sale was credited, and the gaps in ids. A script checks that a reseller's refund isn't slowed by what was bought elsewhere.
+- **What the time of a refusal shows (7).** A sale under a used reference, and a lookup's 404, read nothing about anyone else's customer. test/refusal_work.py checks that Postgres reads and writes just as many rows whatever was bought elsewhere, for those and for a reseller's other refusals about a customer, even in a race. test/reference_time.py and slow/lookup_time.py time the first two, and pick out customers no better than chance. These differences are left, as measured on loopback:
+  - An *accepted* sale takes about 0.07 ms longer, of 2.7 ms, if it adds the customer's account. So do copies of it that wait for it and are then refused. That can be timed only once for an address, and records a sale.
+  - A 404 for the id of someone else's purchase or refund takes up to 0.01 ms longer, of 0.33 ms, than for an id that isn't in use. Like the gaps in ids, that shows how many there are.
+- **Races, crashes and retries (15).** Each pair of writes that can take an address, a reference or a name is sent at once, and has to get the replies of one order or the other. The scripts in test/ also run the built server at its limits and as two copies, and slow/popular_title.py cancels a title with 100,000 sales, which takes about 8 seconds. slow/million_sales.py uses the routes that read sales with a million of them.
