@@ -80,7 +80,9 @@ pub inline fn page_by_customer<R: Row + Owned, T: sql.Named>(
 ) -> Page<R> {
   email = customer_email else return db.page<R>(rows, "id", wanted)
   known = access.known_customers(user)
-  id = db.one<Int>("select id from {known} where email = {stored_form(email)} limit 1")
+
+  // The address is in a subquery, or Postgres would plan by how often others have sold to it.
+  id = db.one<Int>("select id from {known} where email = (select {stored_form(email)}) limit 1")
 
   // This refuses a bad `after`, which has to come before the 404. With no id, it matches no row.
   page = db.page<R>(rows.where("customer_id = {id}"), "id", wanted)
