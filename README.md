@@ -113,7 +113,7 @@ The proofs take it that a line's credits and refunds fit in its share, and that 
 - **Large checkouts and cancellations (4, 9).** Scripts check out with 10,001 lines of credit and with 10,000, and refund that for a customer with 99,800 while other sales arrive. Another carries 10,000 lines into an upgrade, and refunds that while other sales arrive. slow/slow_checkout.py refunds a checkout that was slow, and slow/long_chain.py carries 10,000 lines through 99 upgrades. A test cancels a title with one more line than a batch holds.
 - **Who can reach what.** A test finds every route by itself, and tries it as another customer, another reseller and with a forged token.
 - **What a reseller or another customer can work out.** Three scenes compare their replies from every route, byte for byte, as the purchases made elsewhere differ. They leave out what NOTES.md allows: how much of a reseller's own sale was credited, and the gaps in ids. A script checks that a reseller's refund isn't slowed by what was bought elsewhere.
-- **What the time of a refusal shows (7).** A sale under a used reference, and a lookup's 404, read nothing about anyone else's customer. test/refusal_work.py checks that Postgres reads and writes just as many rows whatever was bought elsewhere, for those and for a reseller's other refusals about a customer, even in a race. test/reference_time.py and slow/lookup_time.py time the first two, and pick out customers no better than chance. These differences are left, as measured on loopback:
+- **What the time of a refusal shows (7).** A sale under a used reference, and a lookup's 404, never look for the address among the accounts. test/refusal_work.py checks that Postgres reads and writes just as many rows whatever was bought elsewhere, for those and for a reseller's other refusals about a customer, even in a race. test/reference_time.py and slow/lookup_time.py time the first two, and pick out customers no better than chance. These differences are left, as measured on loopback:
   - An *accepted* sale takes about 0.07 ms longer, of 2.7 ms, if it adds the customer's account. So do copies of it that wait for it and are then refused. That can be timed only once for an address, and records a sale.
   - A 404 for the id of someone else's purchase or refund takes up to 0.01 ms longer, of 0.33 ms, than for an id that isn't in use. Like the gaps in ids, that shows how many there are.
 - **Races, crashes and retries (15).** Each pair of writes that can take an address, a reference or a name is sent at once, and has to get the replies of one order or the other. The scripts in test/ also run the built server at its limits and as two copies, and slow/popular_title.py cancels a title with 100,000 sales, which takes about 8 seconds. slow/million_sales.py uses the routes that read sales with a million of them.
