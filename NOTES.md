@@ -10,13 +10,13 @@
 7. A customer sees only their own purchases, and a reseller only their own sales. No refusal tells a reseller anything about what was bought elsewhere, by its words or by its time.
 8. A checkout that names its titles buys exactly those, or nothing.
 9. No checkout takes credit from more than 10,000 lines, and one that's accepted can be refunded, also while other sales arrive.
-10. A request that's refused for its body, its query, its titles or its number of lines changes nothing.
+10. A refused sale changes nothing, and adds no account. Nor does looking up an address, or any request that's refused for its body, its query, its titles or its number of lines.
 11. If a bundle has every plugin that a customer has, they're quoted its price less all that they've paid and not been refunded, or 0 if that's more than the price.
 12. Once all of a customer's purchases are refunded, in any order, each one's refunds come to exactly what it paid.
 13. A seller who reports a sale can find it, and its refunds, by the address that they reported, with its accents joined or apart, within README.md's limits on its length.
-14. Looking up an address changes nothing, and adds no account.
+14. (This is part of rule 10. The others keep their numbers, since README.md cites them.)
 15. Writes that are sent at once are answered as if one had come first. So a sale isn't lost to its customer's sign-up.
-16. A seller is told that a sale is already recorded only if that very sale is. A refused sale changes nothing, and adds no account.
+16. A seller is told that a sale is already recorded only if that very sale is.
 
 ## Other rules
 **Requests**
@@ -36,14 +36,14 @@
 - A seller can use each `reference` once, even after a refund. A repeat of the purchase that has it gets 409 `reference_taken`, and anything else gets 409 `reference_mismatch`.
 - A reported sale repeats a reported sale with the same address, in any of its spellings, the same plugins, in any order, and the same `paid_cents`.
 - A checkout repeats a completion with the same customer, `bundle_id` and `paid_cents`. If it sends `plugin_ids`, they have to be the titles that the completion was sold with, even if one has since been canceled.
-- A customer is known by their email address, and their first sale adds their account. It's kept in lower case, with accents joined to their letters and ς as σ, so those spellings find one account. Where an older database has two accounts for one address, both keep their purchases and tokens, and new sales go to just one.
+- A customer is known by their email address, and their first sale adds their account. It's kept in lower case, with accents joined to their letters and ς as σ, so those spellings find one account.
 - `ann+shop@` and `ann@` are two customers, and so are addresses at a domain and at its `xn--` form. So are `IŞIK@` and `ışık@`, `STRASSE@` and `straße@`, and `o’b@` and `o'b@`. Accounts can't be merged or renamed.
 
 **Finding by address**
 - `customer_email` narrows `GET /purchases` to one customer's purchases, and `GET /refunds` to the refunds of those. An item has to match the other filters too.
 - The address is matched whole, and finds the customer that a sale reported with it would go to. A reseller's account isn't a customer. A value that isn't an email address gets 400.
 - An address gets 404 `unknown_customer` unless it's that of a customer whom the caller knows of. The developer knows of them all, a reseller of those they've sold to, even if it was refunded, and a customer of themselves. So neither of those two learns that an address is someone else's customer. A known customer with nothing to list gets 200 and no items.
-- Where an older database has two accounts for an address, it finds only the one that new sales go to. Rule 13 doesn't cover the other's sales, which are found by `reference` or `customer_id`.
+- Where an older database has two accounts for one address, both keep their purchases and tokens. New sales go to just one, and the address finds only that one. Rule 13 doesn't cover the other's sales, which are found by `reference` or `customer_id`.
 - That 404 comes after every 401, 403 and 400, including the one for a bad `after`.
 
 **Completions**
