@@ -36,6 +36,17 @@ test "only the developer hands out tokens, and a new token ends the last one" {
   })
 }
 
+test "a token that's asked for again under its idempotency key is a new one" {
+  with_server(() => {
+    path = "/accounts/{add_customer("ann").id}/token"
+    store = developer().with_header("idempotency-key", "k")
+    (first, second) = (store.post(path, ""), store.post(path, ""))
+    expect first.status() == 201 and second.status() == 201
+    expect scenes.with_token("ann", first.text_at("token")).get("/me").status() == 401
+    expect scenes.with_token("ann", second.text_at("token")).get("/me").status() == 200
+  })
+}
+
 test "the developer's own account can't be given a stored token" {
   with_server(() => {
     id = developer().get("/me").int_at("id")
@@ -63,6 +74,19 @@ test "a purchase is credited whichever way its store spelled the address" {
       id = scenes.add_account(known, "customer").int_at("id")
       expect scenes.sell(developer(), reported, known, [echo], 10_000).status() == 201
       expect developer().get("/customers/{id}/quotes/{both}").int_at("price_cents") == 5_000
+    }
+  })
+}
+
+test "addresses that only look alike are two customers" {
+  with_server(() => {
+    a = scenes.add_plugin("A", 10_000)
+    for (name, other) in [("ışık", "IŞIK"), ("straße", "STRASSE"), ("o'b", "o’b")] {
+      id = scenes.sell(developer(), "{name}@example.com", name, [a], 10_000).int_at("customer_id")
+      found = developer().get(scenes.by_address("/purchases", "{other}@example.com"))
+      expect scenes.is_unknown_customer(found)
+      sold = scenes.sell(developer(), "{other}@example.com", other, [a], 10_000)
+      expect sold.status() == 201 and sold.int_at("customer_id") != id
     }
   })
 }

@@ -31,3 +31,17 @@ test "a bundle can't name a plugin twice, or one that doesn't exist" {
     expect developer().get("/bundles/1").status() == 404
   })
 }
+
+test "a change to another bundle's name is refused whole, though a plugin may have that name" {
+  with_server(() => {
+    a = add_plugin("A", 10_000)
+    _ = add_bundle("X", 100, [a])
+    path = "/bundles/{add_bundle("Y", 100, [a])}"
+    expect developer().patch(path, `{"name":"X","price_cents":5}`).status() == 409
+    kept = developer().get(path)
+    expect kept.text_at("name") == "Y" and kept.int_at("price_cents") == 100
+
+    namesake = `{"name":"X","price_cents":5,"status":"released"}`
+    expect developer().post("/plugins", namesake).status() == 201
+  })
+}

@@ -1,3 +1,4 @@
+import json
 import keys
 import server/scenarios { Reply, TestClient }
 import server/test_db
@@ -79,6 +80,41 @@ test "a mistyped or empty filter is refused by name" {
     expect developer().get("/refunds?is_paid=false&limit=1").status() == 200
     expect developer().get("/healthz?x=1").status() == 200
     expect scenarios.anonymous().get("/refunds?isPaid=false").status() == 401
+  })
+}
+
+// ## Sizes
+
+test "a name or a reference has up to 200 characters, however many bytes those take" {
+  with_server(() => {
+    (ann, a) = (add_customer("ann"), add_plugin("A", 10_000))
+    for length in [200, 201] {
+      text = "é".repeat(length)
+      named = json.object().put("name", text).put("price_cents", 1)
+      for (field, reply) in [
+        ("name", developer().post("/plugins", named.put("status", "released").finish())),
+        ("name", developer().post("/bundles", named.put("plugin_ids", [a]).finish())),
+        ("reference", sell(developer(), ann.email, text, [a], 10_000)),
+      ] {
+        expect if length == 200 { reply.status() == 201 } else { refuses_field(reply, field) }
+      }
+    }
+  })
+}
+
+test "a body has up to 65,536 bytes" {
+  with_server(() => {
+    plugin = `{"name":"A","price_cents":10000,"status":"released"}`
+    expect developer().post("/plugins", plugin.pad_end(65_537)).status() == 413
+    expect developer().post("/plugins", plugin.pad_end(65_536)).status() == 201
+  })
+}
+
+test "a page has up to 100 items" {
+  with_server(() => {
+    for n in 0..101 { _ = add_plugin("{n}", 100) }
+    expect developer().get("/plugins?limit=100").int_at("items.size") == 100
+    expect refuses_field(developer().get("/plugins?limit=101"), "limit")
   })
 }
 

@@ -40,3 +40,13 @@ test "a plugin needs a name of its own and a price in range" {
     }
   })
 }
+
+test "a change to another plugin's name is refused whole" {
+  with_server(() => {
+    _ = add_plugin("X", 100)
+    path = "/plugins/{add_plugin("Y", 100)}"
+    expect developer().patch(path, `{"name":"X","price_cents":5}`).status() == 409
+    kept = developer().get(path)
+    expect kept.text_at("name") == "Y" and kept.int_at("price_cents") == 100
+  })
+}

@@ -78,3 +78,19 @@ test "a bad sale leaves nothing behind" {
     expect developer().get("/accounts").int_at("items.size") == 0
   })
 }
+
+test "a sale and a checkout need a plugin before anything is looked for, but a bundle doesn't" {
+  with_server(() => {
+    ann = add_customer("ann")
+    nobody = scenes.Person { ..copy ann, id: 99 }
+    for refused in [
+      sell(developer(), ann.email, "1", [], 0),
+      scenes.check_out_titles(nobody, 99, [], 0),
+    ] {
+      expect refused.status() == 400 and refused.body == `{"error":"a sale needs a plugin"}`
+    }
+
+    empty = `{"name":"Empty","price_cents":0,"plugin_ids":[]}`
+    expect developer().post("/bundles", empty).status() == 201
+  })
+}
