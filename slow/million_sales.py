@@ -3,23 +3,21 @@
 
 It needs the built server in PROGRAM, a free port in PORT and an empty database in DATABASE_URL.
 """
-import os
 import pathlib
-import subprocess
 import sys
 
 sys.path.insert(0, str(pathlib.Path(__file__).resolve().parent.parent / "test"))
-from server import add_plugin, call, ok, running, sale, timed
+from server import add_bundle, add_plugin, call, psql, running, sale, timed
 
 SALES = 1_000_000
 
 with running():
     tape, room = add_plugin("Tape", 5_000, "promised"), add_plugin("Room", 5_000, "promised")
     echo = add_plugin("Echo", 5_000)
-    bundle = ok("POST", "/bundles", dict(name="All", price_cents=12_000, plugin_ids=[tape, room, echo]))["id"]
+    bundle = add_bundle("All", 12_000, [tape, room, echo])
 
     # These are written directly, and without the rules' triggers, which would take minutes.
-    subprocess.run(["psql", "-q", "-v", "ON_ERROR_STOP=1", os.environ["DATABASE_URL"], "-c", f"""
+    psql(f"""
         alter table purchase disable trigger user; alter table line disable trigger user;
         insert into account (role, email)
           select 'customer', n || '@example.com' from generate_series(1, {SALES}) n;
@@ -28,7 +26,7 @@ with running():
         insert into line (purchase_id, plugin_id, share_cents)
           select id, plugin, 4000 from purchase, (values ({tape}), ({room})) title (plugin);
         alter table purchase enable trigger user; alter table line enable trigger user;
-        analyze account, purchase, line"""], check=True)
+        analyze account, purchase, line""")
 
     late = timed("POST", "/purchases", sale("ann@example.com", "late", [tape], 4_000))
     customer = f"/customers/{late['customer_id']}"

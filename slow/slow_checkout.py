@@ -3,28 +3,26 @@
 
 It needs the built server in PROGRAM, a free port in PORT and an empty database in DATABASE_URL.
 """
-import os
 import pathlib
-import subprocess
 import sys
 
 sys.path.insert(0, str(pathlib.Path(__file__).resolve().parent.parent / "test"))
-from server import add_plugin, add_reseller, call, ok, other_sales, running, sale, timed
+from server import add_bundle, add_customer, add_plugins, add_reseller, other_sales, psql, running, sell, timed
 
 with running():
-    ids = [add_plugin(f"{n}", 100) for n in range(500)]
-    bundle = ok("POST", "/bundles", dict(name="All", price_cents=10_000, plugin_ids=ids))["id"]
-    ann = ok("POST", "/accounts", dict(email="ann@example.com", role="customer"))
+    ids = add_plugins(500)
+    bundle = add_bundle("All", 10_000, ids)
+    ann = add_customer("ann@example.com")
     shop = add_reseller("shop@example.com")
     for n in range(25):
-        assert call("POST", "/purchases", sale(ann["email"], f"{n}", ids[:400], 400), token=shop)[0] == 201
+        sell("ann@example.com", f"{n}", ids[:400], 400, shop)
 
-    subprocess.run(["psql", "-q", "-v", "ON_ERROR_STOP=1", os.environ["DATABASE_URL"], "-c", """
+    psql("""
         create function dawdle() returns trigger language plpgsql as 'begin perform pg_sleep(8); return null; end';
         create trigger dawdle after insert on purchase
-          for each row when (new.bundle_id is not null) execute function dawdle()"""], check=True)
+          for each row when (new.bundle_id is not null) execute function dawdle()""")
 
-    with other_sales(ids[0]):
-        receipt = timed("POST", f"/customers/{ann['id']}/completions", dict(bundle_id=bundle, reference="all", paid_cents=0))
+    with other_sales(ids[:1]):
+        receipt = timed("POST", f"/customers/{ann}/completions", dict(bundle_id=bundle, reference="all", paid_cents=0))
         assert len(receipt["credits"]) == 10_000
         assert timed("POST", f"/purchases/{receipt['id']}/refund")["removed_plugin_ids"] == ids[400:]

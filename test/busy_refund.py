@@ -2,22 +2,19 @@
 """Refunds the largest checkout at once, for a customer with 99,800 lines, while other sales arrive."""
 import time
 
-from server import add_plugin, add_reseller, call, ok, other_sales, running, sale, timed
+from server import add_bundle, add_customer, add_plugins, add_reseller, conflict, ok, other_sales, refund, running, sell, timed
 
 with running():
-    ids = [add_plugin(f"{n}", 100) for n in range(500)]
-    bundle = ok("POST", "/bundles", dict(name="All", price_cents=100_000, plugin_ids=ids))["id"]
-    ann = ok("POST", "/accounts", dict(email="ann@example.com", role="customer"))
-    completions = f"/customers/{ann['id']}/completions"
+    ids = add_plugins(500)
+    bundle = add_bundle("All", 100_000, ids)
+    ann = add_customer("ann@example.com")
+    completions = f"/customers/{ann}/completions"
     shops = [add_reseller(f"shop{n}@example.com") for n in range(10)]
-    earlier = [
-        (call("POST", "/purchases", sale(ann["email"], f"{n}", ids[:499], 499), token=shop)[1]["id"], shop)
-        for shop in shops for n in range(20)
-    ]
+    earlier = [(sell("ann@example.com", f"{n}", ids[:499], 499, shop)["id"], shop) for shop in shops for n in range(20)]
 
-    with other_sales(ids[0]):
+    with other_sales(ids[:1]):
         start = time.monotonic()
-        assert call("POST", completions, dict(bundle_id=bundle, reference="all", paid_cents=200))[1]["code"] == "too_many_lines"
+        assert conflict("POST", completions, dict(bundle_id=bundle, reference="all", paid_cents=200)) == "too_many_lines"
         assert time.monotonic() - start < 5
 
         ok("PATCH", f"/bundles/{bundle}", dict(price_cents=10_000))
@@ -28,6 +25,6 @@ with running():
         # This refund has the most to write, since every cent that it frees was held back.
         second = timed("POST", completions, dict(bundle_id=bundle, reference="second", paid_cents=0))
         for purchase, shop in earlier[:21]:
-            assert call("POST", f"/purchases/{purchase}/refund", token=shop)[0] == 200
+            refund(purchase, shop)
         unwound = timed("POST", f"/purchases/{second['id']}/refund")
-        assert [refund["cents"] for refund in unwound["refunds"]] == [1] * 10_000
+        assert [item["cents"] for item in unwound["refunds"]] == [1] * 10_000

@@ -2,11 +2,11 @@
 """Sends a customer's first sale and their sign-up at once, and checks that the sale is never lost."""
 import itertools
 
-from server import TOKEN, add_plugin, add_reseller, ok, receive, running, sale, send
+from server import TOKEN, add_bundle, add_plugin, add_reseller, ok, receive, running, sale, send
 
 with running():
     a, t = add_plugin("A", 10_000), add_plugin("T", 10_000, "promised")
-    duo = ok("POST", "/bundles", dict(name="Duo", price_cents=15_000, plugin_ids=[a, t]))["id"]
+    duo = add_bundle("Duo", 15_000, [a, t])
     sellers = [TOKEN, add_reseller("shop@example.com")]
 
     for n, (seller, has_key, _) in enumerate(itertools.product(sellers, [False, True], range(400))):

@@ -1,16 +1,16 @@
 #!/usr/bin/env python3
 """Takes the largest bundle, prices and customer that the limits allow through each route."""
-from server import add_plugin, add_reseller, call, ok, running, sale, timed
+from server import add_plugins, add_reseller, all_items, call, conflict, ok, refund, running, sale, sell, timed
 
 MOST_CENTS = 100_000_000
 
 with running():
-    ids = [add_plugin(f"{n:0200}", MOST_CENTS, "promised") for n in range(500)]
+    ids = add_plugins(500, MOST_CENTS, "promised", name_length=200)
     bundle = timed("POST", "/bundles", dict(name="All", price_cents=MOST_CENTS, plugin_ids=ids))["id"]
     assert call("POST", "/bundles", dict(name="More", price_cents=1, plugin_ids=ids + [0]))[0] == 400
 
     # 19 purchases of all but the last title, which leave room for the bundle's 500 lines.
-    earlier = [ok("POST", "/purchases", sale("ann@example.com", f"{n}", ids[:-1], 5_000_000)) for n in range(19)]
+    earlier = [sell("ann@example.com", f"{n}", ids[:-1], 5_000_000) for n in range(19)]
     customer = f"/customers/{earlier[0]['customer_id']}"
 
     quote = timed("GET", f"{customer}/quotes/{bundle}")
@@ -21,14 +21,14 @@ with running():
     assert timed("GET", "/undelivered")["total_cents"] == MOST_CENTS
 
     # That's 9,981 lines of the 10,000.
-    assert call("POST", "/purchases", sale("ann@example.com", "over", ids[:20], 0))[1]["code"] == "too_many_lines"
-    ok("POST", "/purchases", sale("ann@example.com", "full", ids[:19], 0))
+    assert conflict("POST", "/purchases", sale("ann@example.com", "over", ids[:20], 0)) == "too_many_lines"
+    sell("ann@example.com", "full", ids[:19], 0)
 
     # A used reference is refused first, and one title in 500 tells a repeat from a mismatch.
     for cut, code in (0, "reference_taken"), (1, "reference_mismatch"):
-        assert call("POST", "/purchases", sale("ann@example.com", "0", ids[cut:-1], 5_000_000))[1]["code"] == code
+        assert conflict("POST", "/purchases", sale("ann@example.com", "0", ids[cut:-1], 5_000_000)) == code
         order = dict(bundle_id=bundle, reference="all", plugin_ids=ids[cut:], paid_cents=5_000_000)
-        assert call("POST", f"{customer}/completions", order)[1]["code"] == code
+        assert conflict("POST", f"{customer}/completions", order) == code
 
     # An address's accents are joined before it's known to be short, and these also need sorting.
     accented = "a" + "\u0301" * 5_000 + "\u0323" * 5_000 + "@example.com"
@@ -37,7 +37,7 @@ with running():
     timed("POST", f"/plugins/{ids[0]}/release")
     refunded = timed("POST", f"/plugins/{ids[1]}/cancel")["refunded_cents"]
     for purchase in earlier:
-        assert ok("POST", f"/purchases/{purchase['id']}/refund")["refunded_cents"] == 0
+        assert refund(purchase["id"])["refunded_cents"] == 0
     refunded += timed("POST", f"/purchases/{completion['id']}/refund")["refunded_cents"]
     assert refunded == MOST_CENTS
     assert timed("GET", "/undelivered")["total_cents"] == 0
@@ -45,16 +45,13 @@ with running():
     # A reseller has room for just as many as if she had no other lines.
     shop = add_reseller("shop@example.com")
     for n in range(20):
-        assert call("POST", "/purchases", sale("ann@example.com", f"{n}", ids, 0), token=shop)[0] == 201
-    assert call("POST", "/purchases", sale("ann@example.com", "over", ids[:1], 0), token=shop)[1]["code"] == "too_many_lines"
+        sell("ann@example.com", f"{n}", ids, 0, shop)
+    assert conflict("POST", "/purchases", sale("ann@example.com", "over", ids[:1], 0), token=shop) == "too_many_lines"
     assert len(timed("GET", f"{customer}/plugins")["plugins"]) == 499
 
     # Her address finds every one of her refunds, a page at a time, and none of them for the reseller.
     query = "?customer_email=ann%40example.com"
     assert len(timed("GET", f"/purchases{query}")["items"]) == 41
-    pages = [timed("GET", f"/refunds{query}")]
-    while after := pages[-1].get("next"):
-        pages.append(ok("GET", f"/refunds{query}&after={after}"))
-    assert sum(refund["cents"] for page in pages for refund in page["items"]) == MOST_CENTS
-    assert len(call("GET", f"/purchases{query}", token=shop)[1]["items"]) == 20
-    assert call("GET", f"/refunds{query}", token=shop)[1]["items"] == []
+    assert sum(item["cents"] for item in all_items(f"/refunds{query}")) == MOST_CENTS
+    assert len(ok("GET", f"/purchases{query}", token=shop)["items"]) == 20
+    assert ok("GET", f"/refunds{query}", token=shop)["items"] == []

@@ -1,37 +1,32 @@
 #!/usr/bin/env python3
 """Checks out with one line too many to take credit from, and then with just as many as it may."""
-from server import add_plugin, add_reseller, call, ok, running, sale, timed
+from server import add_bundle, add_customer, add_plugin, add_plugins, add_reseller, call, conflict, ok, refund, running, sell, timed
 
 with running():
-    ids = [add_plugin(f"{n}", 100) for n in range(500)]
-    bundle = ok("POST", "/bundles", dict(name="All", price_cents=20_000, plugin_ids=ids))["id"]
-    ann = ok("POST", "/accounts", dict(email="ann@example.com", role="customer"))
-    quote, completions = f"/customers/{ann['id']}/quotes/{bundle}", f"/customers/{ann['id']}/completions"
+    ids = add_plugins(500)
+    bundle = add_bundle("All", 20_000, ids)
+    ann = add_customer("ann@example.com")
+    quote, completions = f"/customers/{ann}/quotes/{bundle}", f"/customers/{ann}/completions"
     shop, rival = add_reseller("shop@example.com"), add_reseller("rival@example.com")
 
-    def report(seller, reference, plugin_ids, paid_cents):
-        status, receipt = call("POST", "/purchases", sale(ann["email"], reference, plugin_ids, paid_cents), token=seller)
-        assert status == 201, receipt
-        return receipt["id"]
-
     def expect_conflict(code, **order):
-        for status, reply in call("GET", quote), call("POST", completions, dict(order, bundle_id=bundle, reference="all")):
-            assert (status, reply.get("code")) == (409, code), (status, reply.get("code"))
+        assert conflict("GET", quote) == code
+        assert conflict("POST", completions, dict(order, bundle_id=bundle, reference="all")) == code
 
     # Her oldest lines have no cents to give, so they aren't counted. The other 10,001 have one each.
-    report(rival, "free", ids[:499], 0)
+    sell("ann@example.com", "free", ids[:499], 0, rival)
     for n in range(20):
-        report(shop, f"{n}", ids[:499], 499)
-    newest = report(rival, "newest", ids[:21], 21)
+        sell("ann@example.com", f"{n}", ids[:499], 499, shop)
+    newest = sell("ann@example.com", "newest", ids[:21], 21, rival)["id"]
     expect_conflict("too_many_lines", paid_cents=9_999)
 
     # A reseller can't tell her from a customer who doesn't exist.
     assert call("GET", quote, token=shop) == call("GET", f"/customers/999/quotes/{bundle}", token=shop)
 
     # It comes after nothing_missing, and before bundle_changed and price_changed.
-    last_title = report(rival, "last title", ids[499:], 1)
+    last_title = sell("ann@example.com", "last title", ids[499:], 1, rival)["id"]
     expect_conflict("nothing_missing", paid_cents=9_998)
-    ok("POST", f"/purchases/{last_title}/refund")
+    refund(last_title)
     expect_conflict("too_many_lines", paid_cents=1, plugin_ids=ids[:1])
 
     ok("PATCH", f"/bundles/{bundle}", dict(price_cents=10_000))

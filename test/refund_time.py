@@ -2,19 +2,18 @@
 """Checks that a reseller's refund isn't slowed by what its customer has bought elsewhere."""
 import time
 
-from server import add_plugin, add_reseller, call, ok, running, sale
+from server import add_plugins, add_reseller, refund, running, sell
 
 with running():
-    ids = [add_plugin(f"{n}", 100) for n in range(500)]
+    ids = add_plugins(500)
     for n in range(20):
-        ok("POST", "/purchases", sale("ann@example.com", f"{n}", ids, 50_000))
+        sell("ann@example.com", f"{n}", ids, 50_000)
     shop = add_reseller("shop@example.com")
 
     def time_refund(email, turn):
-        sold = call("POST", "/purchases", sale(email, f"{email} {turn}", ids[:1], 100), token=shop)[1]
+        sold = sell(email, f"{email} {turn}", ids[:1], 100, shop)
         start = time.monotonic()
-        status, reply = call("POST", f"/purchases/{sold['id']}/refund", token=shop)
-        assert (status, reply.get("refunded_cents")) == (200, 100), reply
+        assert refund(sold["id"], shop)["refunded_cents"] == 100
         return time.monotonic() - start
 
     # They take turns, and only the quickest of each counts, so that a busy machine affects both alike.

@@ -10,12 +10,12 @@ import subprocess
 import time
 from concurrent.futures import ThreadPoolExecutor
 
-from server import add_plugin, add_reseller, call, ok, psql, running, sale
+from server import add_bundle, add_customer, add_plugin, add_plugins, add_reseller, call, issue_token, ok, psql, refund, running, sale, sell
 
 races = itertools.count()
 
 
-def sell(seller, name, reference, plugin_ids=(1,)):
+def try_sale(seller, name, reference, plugin_ids=(1,)):
     return call("POST", "/purchases", sale(f"{name}@example.com", reference, plugin_ids, 500), token=seller)
 
 
@@ -37,9 +37,9 @@ def lose_a_race(seller, name):
     with ThreadPoolExecutor(2) as pool, subprocess.Popen(command, stdin=subprocess.PIPE, text=True) as session:
         print("begin; lock line in share mode;", file=session.stdin, flush=True)
         await_sessions(1, "query like 'lock line%' and state = 'idle in transaction'")
-        winner = pool.submit(sell, seller, reference, reference)
+        winner = pool.submit(try_sale, seller, reference, reference)
         await_sessions(1, "wait_event_type = 'Lock'")
-        loser = pool.submit(sell, seller, name, reference)
+        loser = pool.submit(try_sale, seller, name, reference)
         await_sessions(2, "wait_event_type = 'Lock'")
     assert winner.result()[0] == 201
     return loser.result()
@@ -53,37 +53,36 @@ with running():
     # With fewer, Postgres would scan for an account, and read more rows for a later one.
     psql("insert into account (role, email) select 'customer', n || '@example.org' from generate_series(1, 2000) n")
 
-    ids = [add_plugin(f"{n}", 100) for n in range(500)]
-    bundle = ok("POST", "/bundles", dict(name="Duo", price_cents=100, plugin_ids=[ids[0], add_plugin("New", 100)]))
+    ids = add_plugins(500)
+    bundle = add_bundle("Duo", 100, [ids[0], add_plugin("New", 100)])
     shop, rival = add_reseller("shop@example.com"), add_reseller("rival@example.com")
-    eve = ok("POST", "/accounts", dict(email="eve@example.com", role="customer"))
-    customer = ok("POST", f"/accounts/{eve['id']}/token")["token"]
+    customer = issue_token(add_customer("eve@example.com"))
 
     # The shop has sold nothing to Ann or Bob, and all that it may to Cal and Dee.
     for n in range(300):
-        assert sell(shop, f"{n}", f"{n}")[0] == 201
-    sold = {name: [sell(shop, name, f"{name} {n}", ids)[1]["id"] for n in range(20)] for name in ["cal", "dee"]}
+        sell(f"{n}@example.com", f"{n}", ids[:1], 500, shop)
+    sold = {name: [sell(f"{name}@example.com", f"{name} {n}", ids, 500, shop)["id"] for n in range(20)] for name in ["cal", "dee"]}
     for name in sold:
-        ok("POST", f"/purchases/{sold[name][-1]}/refund")
+        refund(sold[name][-1])
 
     # Only Ann and Cal have bought elsewhere.
     for name in "ann", "cal":
-        elsewhere = [sell(rival, name, f"{name} {n}")[1]["id"] for n in range(100)]
-        ok("POST", f"/purchases/{elsewhere[-1]}/refund")
+        elsewhere = [sell(f"{name}@example.com", f"{name} {n}", ids[:1], 500, rival)["id"] for n in range(100)]
+        refund(elsewhere[-1])
         completions = f"/customers/{ok('GET', f'/purchases/{elsewhere[0]}')['customer_id']}/completions"
-        ok("POST", completions, dict(bundle_id=bundle["id"], reference=name, paid_cents=0))
+        ok("POST", completions, dict(bundle_id=bundle, reference=name, paid_cents=0))
 
 STRANGERS, REGULARS = ["ann", "bob"], ["cal", "dee"]
 REFUSALS = {
-    "a used reference": (409, STRANGERS, lambda name: sell(shop, name, "0")),
+    "a used reference": (409, STRANGERS, lambda name: try_sale(shop, name, "0")),
     "a raced reference": (409, STRANGERS, lambda name: lose_a_race(shop, name)),
-    "an unknown plugin": (400, STRANGERS, lambda name: sell(shop, name, "new", [0])),
+    "an unknown plugin": (400, STRANGERS, lambda name: try_sale(shop, name, "new", [0])),
     "a lookup of purchases": (404, STRANGERS, lambda name: look_up(shop, "/purchases", name)),
     "a lookup of refunds": (404, STRANGERS, lambda name: look_up(shop, "/refunds", name)),
     "a lookup with a bad cursor": (400, STRANGERS, lambda name: look_up(shop, "/purchases", name, "&after=x")),
     "another customer's lookup": (404, STRANGERS, lambda name: look_up(customer, "/purchases", name)),
-    "a repeat": (409, REGULARS, lambda name: sell(shop, name, f"{name} 0", ids)),
-    "too many lines": (409, REGULARS, lambda name: sell(shop, name, "new")),
+    "a repeat": (409, REGULARS, lambda name: try_sale(shop, name, f"{name} 0", ids)),
+    "too many lines": (409, REGULARS, lambda name: try_sale(shop, name, "new")),
     "a second refund": (409, REGULARS, lambda name: call("POST", f"/purchases/{sold[name][-1]}/refund", token=shop)),
 }
 

@@ -3,7 +3,7 @@ import random
 import statistics
 import time
 
-from server import add_plugin, add_reseller, call, ok, receive, sale, send
+from server import add_plugin, add_reseller, receive, sell, send
 
 ADDRESSES = [f"person{n:02}@example.com" for n in range(100)]
 CUSTOMERS = random.sample(ADDRESSES, 50)
@@ -13,9 +13,9 @@ def open_shop():
     """Returns a plugin, and the token of a reseller who has sold it as S0 to S299, to other people."""
     plugin, shop = add_plugin("A", 10_000), add_reseller("shop@example.com")
     for n in range(300):
-        assert call("POST", "/purchases", sale(f"{n}@example.com", f"S{n}", [plugin], 10_000), token=shop)[0] == 201
+        sell(f"{n}@example.com", f"S{n}", [plugin], 10_000, shop)
     for email in CUSTOMERS:
-        ok("POST", "/purchases", sale(email, email, [plugin], 10_000))
+        sell(email, email, [plugin], 10_000)
     return plugin, shop
 
 
