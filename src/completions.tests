@@ -5,15 +5,14 @@ import server/scenarios { Reply }
 import server/test_db
 import ./scenes {
   Person, add_bundle, add_customer, add_plugin, add_reseller, ask_price, cancel_title, refund,
-  undelivered, check_out, check_out_titles, library, column, developer, is_conflict, sell,
-  test_keys, with_server,
+  undelivered, check_out, library, column, developer, is_conflict, sell, test_keys, with_server,
 }
 
 with scenarios
 with Keys, keys.KeyChecks = test_keys()
 
 // Ann has paid $100 for Echo. Each of two bundles has it, and one other $100 title, for $150.
-data Shop {
+data EchoSale {
   ann: Person,
   echo: Int,
   tape: Int,
@@ -23,11 +22,11 @@ data Shop {
   first: Int,
 }
 
-fn open_shop() -> Shop {
+fn sell_echo() -> EchoSale {
   ann = add_customer("ann")
   (echo, room) = (add_plugin("Echo", 10_000), add_plugin("Room", 10_000))
   tape = add_plugin("Tape", 10_000, :promised)
-  Shop {
+  EchoSale {
     with_tape: add_bundle("Echo and Tape", 15_000, [echo, tape]),
     with_room: add_bundle("Echo and Room", 15_000, [echo, room]),
     first: sell(developer(), ann.email, "first", [echo], 10_000).int_at("id"),
@@ -40,7 +39,7 @@ fn open_shop() -> Shop {
 
 test "a quote shows which lines count, from any seller, and what each has left" {
   with_server(() => {
-    Shop { ann, echo, tape, room, with_room, first, .. } = open_shop()
+    EchoSale { ann, echo, tape, room, with_room, first, .. } = sell_echo()
     resold = sell(add_reseller("shop").client, ann.email, "1", [room], 7_000).int_at("id")
     _ = sell(developer(), "bo@example.com", "2", [tape], 10_000)
 
@@ -56,7 +55,7 @@ test "a quote shows which lines count, from any seller, and what each has left" 
 
 test "only its customer and the developer get a quote" {
   with_server(() => {
-    Shop { ann, with_tape, .. } = open_shop()
+    EchoSale { ann, with_tape, .. } = sell_echo()
     path = "/customers/{ann.id}/quotes/{with_tape}"
     expect developer().get(path).int_at("price_cents") == 5_000
     expect add_customer("bo").client.get(path).status() == 404
@@ -67,7 +66,7 @@ test "only its customer and the developer get a quote" {
 
 test "a completion spends its credit, which only an upgrade can have" {
   with_server(() => {
-    Shop { ann, echo, tape, room, with_tape, with_room, first } = open_shop()
+    EchoSale { ann, echo, tape, room, with_tape, with_room, first } = sell_echo()
     receipt = check_out(ann, with_tape, "second", 5_000)
     expect receipt.int_at("credit_cents") == 10_000
     expect column(receipt, "credits", "purchase_id") == [first]
@@ -83,7 +82,7 @@ test "a completion spends its credit, which only an upgrade can have" {
 
 test "a bundle that costs less than the credit is free, and the rest stays on the line" {
   with_server(() => {
-    Shop { ann, echo, tape, with_room, .. } = open_shop()
+    EchoSale { ann, echo, tape, with_room, .. } = sell_echo()
     expect check_out(ann, add_bundle("Sale", 6_000, [echo, tape]), "second", 0).status() == 201
     expect ask_price(ann, with_room).int_at("price_cents") == 11_000
   })
@@ -91,7 +90,7 @@ test "a bundle that costs less than the credit is free, and the rest stays on th
 
 test "a completion is refused at any other price, as a repeat, or from a customer" {
   with_server(() => {
-    Shop { ann, with_tape, .. } = open_shop()
+    EchoSale { ann, with_tape, .. } = sell_echo()
     for paid in [4_999, 5_001] {
       expect is_conflict(check_out(ann, with_tape, "second", paid), "price_changed")
     }
@@ -105,7 +104,7 @@ test "a completion is refused at any other price, as a repeat, or from a custome
 
 test "of two checkouts at once that need the same credit, only one gets it" {
   with_server(() => {
-    Shop { ann, with_tape, with_room, first, .. } = open_shop()
+    EchoSale { ann, with_tape, with_room, first, .. } = sell_echo()
     replies = tasks.map_index(2, i => check_out(ann, [with_tape, with_room][i], "{i}", 5_000))
     expect replies.count(reply => reply.status() == 201) == 1
     expect replies.count(reply => is_conflict(reply, "price_changed")) == 1
@@ -115,7 +114,7 @@ test "of two checkouts at once that need the same credit, only one gets it" {
 
 test "refunding a completion returns what was paid for it, and frees its credit" {
   with_server(() => {
-    Shop { ann, echo, tape, with_tape, with_room, .. } = open_shop()
+    EchoSale { ann, echo, tape, with_tape, with_room, .. } = sell_echo()
     unwound = refund(developer(), check_out(ann, with_tape, "second", 5_000).int_at("id"))
     expect unwound.int_at("refunded_cents") == 5_000
     expect unwound.json_at("removed_plugin_ids") == "[{tape}]"
@@ -126,7 +125,7 @@ test "refunding a completion returns what was paid for it, and frees its credit"
 
 test "a refund holds back what's paying for a bundle, until that's refunded too" {
   with_server(() => {
-    Shop { ann, echo, tape, first, .. } = open_shop()
+    EchoSale { ann, echo, tape, first, .. } = sell_echo()
     second = check_out(ann, add_bundle("Sale", 6_000, [echo, tape]), "second", 0).int_at("id")
     expect refund(developer(), first).int_at("refunded_cents") == 4_000
     expect library(ann) == [echo, tape]
@@ -140,7 +139,7 @@ test "a refund holds back what's paying for a bundle, until that's refunded too"
 
 test "a promised title whose share was credited is counted once, and refunded once" {
   with_server(() => {
-    Shop { ann, echo, tape, room, with_tape, .. } = open_shop()
+    EchoSale { ann, echo, tape, room, with_tape, .. } = sell_echo()
     second = check_out(ann, with_tape, "second", 5_000).int_at("id")
     third = check_out(ann, add_bundle("Pair", 10_000, [tape, room]), "third", 5_000).int_at("id")
     expect undelivered() == 5_000
@@ -155,7 +154,7 @@ test "a promised title whose share was credited is counted once, and refunded on
 
 test "a refund and a checkout at once don't both get the same cents" {
   with_server(() => {
-    Shop { ann, with_tape, first, .. } = open_shop()
+    EchoSale { ann, with_tape, first, .. } = sell_echo()
     replies = tasks.map_index(2, i => {
       if i == 0 { check_out(ann, with_tape, "second", 5_000) } else { refund(developer(), first) }
     })
@@ -181,13 +180,13 @@ test "a checkout is refused if a title has left the bundle since its quote" {
     expect ask_price(ann, bundle).int_at("price_cents") == 10_000
     expect set_titles(bundle, [a, b]).int_at("price_cents") == 20_000
 
-    expect is_conflict(check_out_titles(ann, bundle, [a, b, c], 10_000), "bundle_changed")
-    expect is_conflict(check_out_titles(ann, bundle, [a, b, c], 9_999), "bundle_changed")
-    expect is_conflict(check_out_titles(ann, bundle, [b], 10_000), "bundle_changed")
-    expect check_out_titles(ann, bundle, [a, b, b], 10_000).status() == 400
-    expect is_conflict(check_out_titles(ann, bundle, [b, a], 9_999), "price_changed")
+    expect is_conflict(check_out(ann, bundle, "named", 10_000, [a, b, c]), "bundle_changed")
+    expect is_conflict(check_out(ann, bundle, "named", 9_999, [a, b, c]), "bundle_changed")
+    expect is_conflict(check_out(ann, bundle, "named", 10_000, [b]), "bundle_changed")
+    expect check_out(ann, bundle, "named", 10_000, [a, b, b]).status() == 400
+    expect is_conflict(check_out(ann, bundle, "named", 9_999, [b, a]), "price_changed")
     expect ann.client.get("/purchases/{first}").int_at("lines.0.value_left_cents") == 10_000
-    expect check_out_titles(ann, bundle, [b, a], 10_000).status() == 201
+    expect check_out(ann, bundle, "named", 10_000, [b, a]).status() == 201
   })
 }
 
@@ -200,7 +199,7 @@ test "after a cancellation, a checkout that names no titles is judged by its pri
     expect ask_price(bo, bundle).int_at("price_cents") == 11_000
     _ = cancel_title(t)
 
-    expect is_conflict(check_out_titles(bo, bundle, [a, b, t], 11_000), "bundle_changed")
+    expect is_conflict(check_out(bo, bundle, "named", 11_000, [a, b, t]), "bundle_changed")
     expect is_conflict(check_out(bo, bundle, "second", 11_000), "price_changed")
     expect check_out(bo, bundle, "second", 4_000).status() == 201
   })
@@ -218,7 +217,7 @@ fn subset(ids: [Int], bits: Int) -> List<Int> {
 
 test "whatever a bundle has and a checkout names, it buys just those or changes nothing" {
   with_server(() => {
-    Shop { ann, echo, tape, room, with_tape, .. } = open_shop()
+    EchoSale { ann, echo, tape, room, with_tape, .. } = sell_echo()
 
     // These are all the bundles that Ann lacks a title of. No plugin has the id 99.
     for held in 2..8 {
@@ -228,13 +227,12 @@ test "whatever a bundle has and a checkout names, it buys just those or changes 
       before = test_db.read_rows()
       for named in 1..16 {
         if named == held { continue }
-        reply =
-          check_out_titles(ann, with_tape, subset([echo, tape, room, 99], named), price, "{held}")
+        reply = check_out(ann, with_tape, "{held}", price, subset([echo, tape, room, 99], named))
         expect is_conflict(reply, "bundle_changed")
       }
 
       expect test_db.read_rows() == before
-      receipt = check_out_titles(ann, with_tape, included.reversed(), price, "{held}")
+      receipt = check_out(ann, with_tape, "{held}", price, included.reversed())
       expect column(receipt, "lines", "plugin_id") == included.sorted()
       _ = refund(developer(), receipt.int_at("id"))
     }
@@ -243,24 +241,24 @@ test "whatever a bundle has and a checkout names, it buys just those or changes 
 
 test "a checkout's list can't be empty or null, and is compared only if something is missing" {
   with_server(() => {
-    Shop { ann, echo, tape, with_tape, .. } = open_shop()
-    expect check_out_titles(ann, with_tape, [], 5_000).status() == 400
+    EchoSale { ann, echo, tape, with_tape, .. } = sell_echo()
+    expect check_out(ann, with_tape, "named", 5_000, []).status() == 400
     with_null =
       "\{\"bundle_id\":{with_tape},\"reference\":\"2\",\"paid_cents\":5000,\"plugin_ids\":null}"
     expect developer().post("/customers/{ann.id}/completions", with_null).status() == 400
 
     _ = set_titles(with_tape, [echo])
-    expect is_conflict(check_out_titles(ann, with_tape, [echo, tape], 5_000), "nothing_missing")
+    expect is_conflict(check_out(ann, with_tape, "named", 5_000, [echo, tape]), "nothing_missing")
   })
 }
 
 test "a checkout that races a change to its bundle gets the titles that it named, or none" {
   with_server(() => {
-    Shop { ann, echo, tape, room, with_tape, .. } = open_shop()
+    EchoSale { ann, echo, tape, room, with_tape, .. } = sell_echo()
     at = each(0, 1)
     replies = tasks.map_index(2, i => {
       if i == at {
-        check_out_titles(ann, with_tape, [echo, tape], 5_000)
+        check_out(ann, with_tape, "named", 5_000, [echo, tape])
       } else {
         set_titles(with_tape, [echo, room])
       }
@@ -288,7 +286,7 @@ test "a withdrawn bundle isn't for sale, whether or not the customer had bought 
     expect set_titles(duo, []).status() == 200
     expect is_not_for_sale(ask_price(ann, duo)) and is_not_for_sale(ask_price(bo, duo))
     expect is_not_for_sale(check_out(bo, duo, "D2", 15_000))
-    expect is_not_for_sale(check_out_titles(bo, duo, [a, t], 15_000, "D2"))
+    expect is_not_for_sale(check_out(bo, duo, "D2", 15_000, [a, t]))
     expect is_conflict(check_out(ann, duo, "D1", 15_000), "reference_taken")
     expect is_conflict(check_out(bo, duo, "D1", 15_000), "reference_mismatch")
 

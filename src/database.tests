@@ -21,27 +21,49 @@ fn complete_a_bundle() {
   expect check_out(ann, add_bundle("Both", 15_000, [echo, tape]), "2", 5_000).int_at("id") == 2
 }
 
-fn is_refused_by(rule: Str, statement: Sql) -> Bool {
+// Returns why the database refused the statement, or none if it was committed.
+fn refusal_of(statement: Sql) -> Text? {
   with db.Pool = db.new_pool(), db.Db = test_db.of_scene() {
-    _ = db.execute(db.unchecked(statement)) catch e { return "{e.detail()}".contains(rule) }
+    _ = db.execute(db.unchecked(statement)) catch e { return "{e.detail()}" }
   }
 
-  false
+  none
+}
+
+fn is_accepted(statement: Sql) -> Bool { refusal_of(statement) is none }
+
+fn is_refused_by(rule: Str, statement: Sql) -> Bool {
+  refusal_of(statement) is some(reason) and reason.contains(rule)
+}
+
+// Returns a statement that writes a completion for Ann, which covers these plugins and is paid for
+// by one credit. Its own amounts add up. `also` runs as part of the same statement.
+fn forged_completion(
+  plugin_ids: List<Int>,
+  line_id: Int,
+  cents: Int = 100,
+  id: Int = 99,
+  source_id: Int? = none,
+  returns_to: Int? = none,
+  also: Sql = "select",
+) -> Sql {
+  """
+    with other as ({also}), sold as (
+      insert into purchase (id, customer_id, seller_id, reference, bundle_id, paid_cents, credit_cents)
+      values ({id}, 2, 1, 'by hand', 1, 0, {cents})
+    ), covered as (
+      insert into line (purchase_id, plugin_id, share_cents)
+      select {id}, unnest({plugin_ids}::bigint[]), 0
+    )
+    insert into credit (purchase_id, line_id, cents, held_cents, source_id, returns_to)
+    values ({id}, {line_id}, {cents}, {cents}, {source_id}, {returns_to})
+    """
 }
 
 test "the database refuses a write that breaks a rule about money" {
   with_server(() => {
     complete_a_bundle()
-    expect is_refused_by(
-      "each_cent_is_held_once",
-      """
-        with sold as (
-          insert into purchase (id, customer_id, seller_id, reference, paid_cents, credit_cents)
-          values (99, 2, 1, 'by hand', 0, 1)
-        ), covered as (insert into line (purchase_id, plugin_id, share_cents) values (99, 1, 0))
-        insert into credit (purchase_id, line_id, cents, held_cents) values (99, 1, 1, 1)
-        """,
-    )
+    expect is_refused_by("each_cent_is_held_once", forged_completion([1], line_id: 1, cents: 1))
     expect is_refused_by(
       "credits_add_up",
       "insert into credit (purchase_id, line_id, cents, held_cents) values (2, 3, 1, 1)",
@@ -78,70 +100,35 @@ fn add_other_lines() {
   expect add_bundle("Solo", 100, [1]) == 2
 }
 
-// Writes a completion for Ann that covers one plugin, and has $1 of credit from one line. All of
-// its amounts add up.
-fn takes_credit(purchase_id: Int, plugin_id: Int, line_id: Int) -> Bool {
-  with db.Pool = db.new_pool(), db.Db = test_db.of_scene() {
-    _ = db.execute("""
-      with sold as (
-        insert into purchase (id, customer_id, seller_id, reference, bundle_id, paid_cents, credit_cents)
-        values ({purchase_id}, 2, 1, 'by hand', 2, 0, 100)
-      ), covered as (
-        insert into line (purchase_id, plugin_id, share_cents) values ({purchase_id}, {plugin_id}, 0)
-      )
-      insert into credit (purchase_id, line_id, cents, held_cents)
-      values ({purchase_id}, {line_id}, 100, 100)
-      """) catch e {
-      expect "{e.detail()}".contains("credited_cents_count")
-      return false
-    }
-  }
-
-  true
-}
-
 test "the database takes credit only from the customer's own earlier line, for a covered title" {
   with_server(() => {
     add_other_lines()
-    expect not takes_credit(99, 1, 5)  // It's Bo's.
-    expect not takes_credit(0, 1, 6)   // It's later.
-    expect not takes_credit(99, 1, 4)  // It's for Room.
-    expect is_refused_by(
-      "credited_cents_count",
-      """
-        with returned as (update purchase set refunded_at = now() where id = 5), sold as (
-          insert into purchase (id, customer_id, seller_id, reference, paid_cents, credit_cents)
-          values (99, 2, 1, 'by hand', 0, 100)
-        ), covered as (insert into line (purchase_id, plugin_id, share_cents) values (99, 1, 0))
-        insert into credit (purchase_id, line_id, cents, held_cents) values (99, 6, 100, 100)
-        """,
-    )
+    refund_it: Sql = "update purchase set refunded_at = now() where id = 5"
+    for forged in [
+      forged_completion([1], line_id: 5),         // It's Bo's.
+      forged_completion([1], line_id: 6, id: 0),  // It's later.
+      forged_completion([1], line_id: 4),         // It's for Room.
+      forged_completion([1], line_id: 6, also: refund_it),
+    ] {
+      expect is_refused_by("credited_cents_count", forged)
+    }
 
     _ = scenes.cancel_title(2)
-    expect not takes_credit(99, 2, 3)
-    expect takes_credit(99, 1, 6)
+    expect is_refused_by("credited_cents_count", forged_completion([2], line_id: 3))
+    expect is_accepted(forged_completion([1], line_id: 6))
   })
 }
 
-// Writes a completion for Ann that covers these plugins, and carries $1 of line 1 from credit 1.
-// Its row may say otherwise, and `taken` is what credit 1 gives up.
+// This completion carries $1 of line 1 from credit 1. Its row may say otherwise, and `taken` is
+// what credit 1 gives up.
 fn carry(
   plugin_ids: List<Int> = [1, 2],
   line_id: Int = 1,
   source_id: Int? = 1,
   taken: Int = 100,
 ) -> Sql {
-  """
-    with sold as (
-      insert into purchase (id, customer_id, seller_id, reference, paid_cents, credit_cents)
-      values (99, 2, 1, 'by hand', 0, 100)
-    ), covered as (
-      insert into line (purchase_id, plugin_id, share_cents)
-      select 99, unnest({plugin_ids}::bigint[]), 0
-    ), moved as (update credit set held_cents = held_cents - {taken})
-    insert into credit (purchase_id, line_id, cents, held_cents, source_id, returns_to)
-    values (99, {line_id}, 100, 100, {source_id}, 1)
-    """
+  give_up: Sql = "update credit set held_cents = held_cents - {taken}"
+  forged_completion(plugin_ids, line_id, source_id: source_id, returns_to: 1, also: give_up)
 }
 
 test "the database lets cents be carried only from their holder, to an upgrade of it" {
@@ -156,7 +143,7 @@ test "the database lets cents be carried only from their holder, to an upgrade o
 
     // The line's purchase may be refunded, and a canceled title isn't needed.
     _ = (scenes.refund(developer(), 1), scenes.cancel_title(2))
-    expect not is_refused_by("", carry(plugin_ids: [1]))
+    expect is_accepted(carry(plugin_ids: [1]))
     expect developer().get("/purchases/2").int_at("credits.0.passed_on_cents") == 100
     expect developer().get("/purchases/99").int_at("credits.0.carried_cents") == 100
 

@@ -4,8 +4,8 @@ import server/access_test { Customer }
 import server/request_search
 import server/scenarios
 import ./scenes {
-  add_bundle, add_customer, add_plugin, add_reseller, ask_price, cancel_title, check_out,
-  check_out_titles, column, developer, refund, sell, test_keys, with_server,
+  add_bundle, add_customer, add_plugin, add_reseller, ask_price, cancel_title, check_out, column,
+  developer, refund, sell, test_keys, with_server,
 }
 
 with scenarios
@@ -40,12 +40,12 @@ fn set_up_customer(name: Str) -> Customer {
 
   bundle = customer.client.get("/bundles").int_at("items.0.id")
   offer = ask_price(customer, bundle)
-  sold = check_out_titles(
+  sold = check_out(
     customer,
     bundle,
-    column(offer, "shares", "plugin_id"),
-    offer.int_at("price_cents"),
     "{name} all",
+    offer.int_at("price_cents"),
+    column(offer, "shares", "plugin_id"),
   )
   _ = refund(developer(), sold.int_at("id"))
 

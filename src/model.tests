@@ -8,7 +8,7 @@ import server/test_db
 import ./ledger
 import ./plugins as catalog
 import ./pricing
-import ./scenes { Person, column, developer, is_conflict, test_keys, with_server }
+import ./scenes { Person, column, developer, is_conflict, set_price, test_keys, with_server }
 
 with scenarios
 with Keys, keys.KeyChecks = test_keys()
@@ -86,10 +86,6 @@ fn Model.add_bundle(edit self, name: Str, price: Int, plugins: List<Int>) -> Int
   id = scenes.add_bundle(name, price, plugins)
   @bundles[id] = Bundle { price, plugins }
   id
-}
-
-fn set_price(path: Str, price: Int) {
-  expect developer().patch(path, json.object().put("price_cents", price).finish()).status() == 200
 }
 
 // Puts the plugin in the bundle, or takes it out if it's there.
@@ -478,7 +474,7 @@ fn send_again(seller: Person, customer: Person, reference: Str, recorded: Order,
   code = if is_same { "reference_taken" } else { "reference_mismatch" }
   Order { plugins, paid, .. } = sent
   if sent.bundle is some(bundle) {
-    expect is_conflict(scenes.check_out_titles(customer, bundle, plugins, paid, reference), code)
+    expect is_conflict(scenes.check_out(customer, bundle, reference, paid, plugins), code)
     if plugins == recorded.plugins {
       expect is_conflict(scenes.check_out(customer, bundle, reference, paid), code)
     }

@@ -85,7 +85,7 @@ test "a sale and a checkout need a plugin before anything is looked for, but a b
     nobody = scenes.Person { ..copy ann, id: 99 }
     for refused in [
       sell(developer(), ann.email, "1", [], 0),
-      scenes.check_out_titles(nobody, 99, [], 0),
+      scenes.check_out(nobody, 99, "named", 0, []),
     ] {
       expect refused.status() == 400 and refused.body == `{"error":"a sale needs a plugin"}`
     }

@@ -7,8 +7,8 @@ import server/test_db
 import ./database
 import ./main
 import ./scenes {
-  add_bundle, add_customer, add_plugin, add_reseller, check_out, check_out_titles, developer,
-  is_conflict, refund, sell, test_keys, with_server,
+  add_bundle, add_customer, add_plugin, add_reseller, check_out, developer, is_conflict, refund,
+  sell, test_keys, with_server,
 }
 
 with scenarios
@@ -55,9 +55,9 @@ test "only the same checkout is said to be already recorded, even once a title i
 
     before = test_db.read_rows()
     expect is_taken(check_out(ann, duo, "D2", 5_000))
-    expect is_taken(check_out_titles(ann, duo, [t, a], 5_000, "D2"))
+    expect is_taken(check_out(ann, duo, "D2", 5_000, [t, a]))
     expect is_mismatch(check_out(ann, duo, "D2", 4_999))
-    expect is_mismatch(check_out_titles(ann, duo, [a], 5_000, "D2"))
+    expect is_mismatch(check_out(ann, duo, "D2", 5_000, [a]))
     expect is_mismatch(check_out(bo, duo, "D2", 5_000))
     expect is_mismatch(check_out(ann, twin, "D2", 5_000))
     expect is_mismatch(check_out(ann, duo, "D1", 5_000))

@@ -69,6 +69,12 @@ pub fn add_bundle(name: Str, price_cents: Int, plugin_ids: List<Int>) -> Int {
   developer().post("/bundles", body.finish()).int_at("id")
 }
 
+// The path is a plugin's or a bundle's.
+pub fn set_price(path: Str, price_cents: Int) {
+  body = json.object().put("price_cents", price_cents).finish()
+  expect developer().patch(path, body).status() == 200
+}
+
 pub fn sell(
   seller: TestClient,
   email: Str,
@@ -106,25 +112,18 @@ pub fn ask_price(customer: Person, bundle_id: Int) -> Reply {
   customer.client.get("/customers/{customer.id}/quotes/{bundle_id}")
 }
 
-pub fn check_out(customer: Person, bundle_id: Int, reference: Str, paid_cents: Int) -> Reply {
-  body = json.object()
-    .put("bundle_id", bundle_id)
-    .put("reference", reference)
-    .put("paid_cents", paid_cents)
-  developer().post("/customers/{customer.id}/completions", body.finish())
-}
-
-pub fn check_out_titles(
+// The checkout names its titles only if it's given `plugin_ids`.
+pub fn check_out(
   customer: Person,
   bundle_id: Int,
-  plugin_ids: List<Int>,
+  reference: Str,
   paid_cents: Int,
-  reference: Str = "named",
+  plugin_ids: List<Int>? = none,
 ) -> Reply {
-  body = json.object()
+  var body = json.object()
     .put("bundle_id", bundle_id)
     .put("reference", reference)
-    .put("plugin_ids", plugin_ids)
     .put("paid_cents", paid_cents)
+  if plugin_ids is some(named) { body = body.put("plugin_ids", named) }
   developer().post("/customers/{customer.id}/completions", body.finish())
 }

@@ -5,7 +5,7 @@ import tasks
 import server/scenarios { Reply }
 import ./scenes {
   Person, add_bundle, add_customer, add_plugin, add_reseller, ask_price, cancel_title, check_out,
-  column, developer, is_conflict, refund, sell, test_keys, undelivered, with_server,
+  column, developer, is_conflict, refund, sell, set_price, test_keys, undelivered, with_server,
 }
 
 with scenarios
@@ -36,11 +36,6 @@ fn with_catalog(scene: fn()) {
     expect add_bundle("All", 26_000, [a, b, c, d]) == all
     scene()
   })
-}
-
-fn set_price(bundle_id: Int, price_cents: Int) {
-  body = json.object().put("price_cents", price_cents).finish()
-  expect developer().patch("/bundles/{bundle_id}", body).status() == 200
 }
 
 fn price_for(customer: Person, bundle_id: Int) -> Int {
@@ -77,25 +72,28 @@ fn credited(purchase_id: Int) -> List<List<Int>> {
   })
 }
 
-// A reseller sells Ann A, and she completes Duo and then Trio.
-data Ladder { ann: Person, shop: Person, sale: Int, first: Int, second: Int }
+// The shop's `sale` gave Ann A, and her `first` completion was Duo.
+data AtDuo { ann: Person, shop: Person, sale: Int, first: Int }
 
-fn climb_to_duo() -> Ladder {
+// Her `second` was Trio.
+data AtTrio { ann: Person, shop: Person, sale: Int, first: Int, second: Int }
+
+fn climb_to_duo() -> AtDuo {
   (ann, shop) = (add_customer("ann"), add_reseller("shop"))
   sale = sell(shop.client, ann.email, "sale", [a], 10_000).int_at("id")
-  Ladder { first: complete(ann, duo, 5_000), second: 0, ann, shop, sale }
+  AtDuo { first: complete(ann, duo, 5_000), ann, shop, sale }
 }
 
-fn climb() -> Ladder {
-  ladder = climb_to_duo()
-  Ladder { ..copy ladder, second: complete(ladder.ann, trio, 5_000) }
+fn climb_to_trio() -> AtTrio {
+  AtDuo { ann, shop, sale, first } = climb_to_duo()
+  AtTrio { second: complete(ann, trio, 5_000), ann, shop, sale, first }
 }
 
 const toward_trio: List<List<Int>> = [[0, 10_000, 10_000], [0, 0, 0], [5_000, 5_000, 0]]
 
 test "an upgrade takes the credit that a completion holds, and its reseller sees no change" {
   with_catalog(() => {
-    Ladder { ann, shop, sale, first, .. } = climb_to_duo()
+    AtDuo { ann, shop, sale, first } = climb_to_duo()
     offer = ask_price(ann, trio)
     expect quoted(offer) == toward_trio
     expect column(offer, "credits", "purchase_id") == [sale, first, first]
@@ -136,7 +134,7 @@ test "a bundle that grows sixty times costs just its rise each time" {
 
 test "held credit counts only toward a bundle that has all of its holder's titles" {
   with_catalog(() => {
-    Ladder { ann, .. } = climb()
+    AtTrio { ann, .. } = climb_to_trio()
     expect price_for(ann, other) == 19_000
 
     offer = ask_price(ann, all)
@@ -148,7 +146,7 @@ test "held credit counts only toward a bundle that has all of its holder's title
 
 test "refunding an upgrade gives its cents back to the completion that held them" {
   with_catalog(() => {
-    Ladder { ann, shop, sale, first, second } = climb()
+    AtTrio { ann, shop, sale, first, second } = climb_to_trio()
     unwound = refund(developer(), second)
     expect unwound.int_at("refunded_cents") == 5_000
     expect unwound.json_at("removed_plugin_ids") == "[{c}]"
@@ -164,7 +162,7 @@ test "refunding an upgrade gives its cents back to the completion that held them
 
 test "cents that were passed on stay with their holder until it's refunded" {
   with_catalog(() => {
-    Ladder { sale, first, second, .. } = climb()
+    AtTrio { sale, first, second, .. } = climb_to_trio()
     for id in [first, sale] {
       unwound = refund(developer(), id)
       expect (unwound.int_at("refunded_cents"), unwound.json_at("removed_plugin_ids")) == (0, "[]")
@@ -182,7 +180,7 @@ test "cents that were passed on stay with their holder until it's refunded" {
 test "in every order, each purchase's refunds come to what it paid" {
   order = each([0, 1, 2], [0, 2, 1], [1, 0, 2], [1, 2, 0], [2, 0, 1], [2, 1, 0])
   with_catalog(() => {
-    Ladder { sale, first, second, .. } = climb()
+    AtTrio { sale, first, second, .. } = climb_to_trio()
     purchases = [sale, first, second]
     expect order.sum(at => refunded_by(purchases[at])) == 20_000
     expect purchases.map(id => refunded_on(id)) == [10_000, 5_000, 5_000]
@@ -191,7 +189,7 @@ test "in every order, each purchase's refunds come to what it paid" {
 
 test "a cent with no holder to go back to is free on its line again" {
   with_catalog(() => {
-    Ladder { sale, first, second, .. } = climb()
+    AtTrio { sale, first, second, .. } = climb_to_trio()
     expect refunded_by(first) == 0
     unwound = refund(developer(), second)
     expect unwound.int_at("refunded_cents") == 10_000
@@ -205,11 +203,11 @@ test "carried cents go before free ones, and what isn't needed stays where it is
     cy = add_customer("cy")
     sale = sell(developer(), cy.email, "sale", [a], 20_000).int_at("id")
     first = complete(cy, duo, 0)
-    set_price(trio, 18_000)
+    set_price("/bundles/{trio}", 18_000)
     expect price_for(cy, trio) == 0
     expect quoted(ask_price(cy, trio))[0] == [5_000, 18_000, 15_000]
 
-    set_price(trio, 12_000)
+    set_price("/bundles/{trio}", 12_000)
     expect quoted(ask_price(cy, trio))[0] == [5_000, 12_000, 12_000]
     _ = complete(cy, trio, 0)
     expect receipt(sale).int_at("lines.0.value_left_cents") == 5_000
@@ -269,7 +267,7 @@ test "of several completions that one checkout upgrades, the oldest gives first"
 
 test "of two upgrades at once, only one gets the held credit" {
   with_catalog(() => {
-    Ladder { ann, sale, first, .. } = climb_to_duo()
+    AtDuo { ann, sale, first, .. } = climb_to_duo()
     replies = tasks.map_index(2, i => check_out(ann, [trio, other][i], "{i}", 5_000))
     expect replies.count(reply => reply.status() == 201) == 1
     expect replies.count(reply => is_conflict(reply, "price_changed")) == 1
@@ -281,7 +279,7 @@ test "of two upgrades at once, only one gets the held credit" {
 test "an upgrade and refunds of what it upgrades, all at once, don't get the same cents" {
   at = each(0, 1, 2)
   with_catalog(() => {
-    Ladder { ann, sale, first, .. } = climb_to_duo()
+    AtDuo { ann, sale, first, .. } = climb_to_duo()
     replies = tasks.map_index(3, i => {
       match (i + 3 - at) % 3 {
         0 => check_out(ann, trio, "upgrade", 5_000)
@@ -299,7 +297,7 @@ test "an upgrade and refunds of what it upgrades, all at once, don't get the sam
 
 test "a chain of upgrades that's refunded all at once returns what each paid" {
   with_catalog(() => {
-    Ladder { ann, sale, first, second, .. } = climb()
+    AtTrio { ann, sale, first, second, .. } = climb_to_trio()
     purchases = [sale, first, second, complete(ann, all, 6_000)]
     expect tasks.map_index(4, i => refunded_by(purchases[i])).sum() == 26_000
     expect purchases.map(id => refunded_on(id)) == [10_000, 5_000, 5_000, 6_000]
