@@ -1,9 +1,8 @@
-// The developer adds customers and resellers, and hands out their tokens.
+// Customers' and resellers' accounts. The developer adds them and hands out their tokens, and a
+// customer's first sale adds theirs.
 import error
 import json { Json }
 import sql { Row }
-import unicode
-import server/account
 import server/auth
 import server/db { Page, Tx }
 import server/http { Created }
@@ -12,6 +11,7 @@ import server/row
 import server/row_ids { Id }
 import server/verbs { Verbs }
 import ./access { Accounts, Developer, Role, Seller, User }
+import ./addresses { Email, stored_form }
 
 pub fn add_routes(edit router: http.Router<Text>) {
   router.change("POST /accounts", add_account)
@@ -21,15 +21,6 @@ pub fn add_routes(edit router: http.Router<Text>) {
   // A token is never stored, so a retry can't be sent the same one. It gets a new one.
   router.change("POST /accounts/:id/token", replace_token, key: :ignored)
 }
-
-// Joining accents can shorten an address, and lower case can lengthen it, so either form may fit.
-pub type Email = Text
-  where account.is_email(it) or account.is_email(stored_form(it)), "must be an email address"
-
-// An address is kept in one spelling, so that sales through different stores find one customer.
-// Sigma has two small forms, and an accent may be a character of its own. If this changes, stored
-// addresses need a migration like respell_addresses, and so do their copies in reseller_customer.
-fn stored_form(email: Str) -> Text { unicode.nfc(unicode.lower(email).replace("ς", "σ")) }
 
 data NewAccount is Json { email: Email, role: Role }
 data Account is Json, Row { id: Id<Accounts>, email: Text?, role: Role }
@@ -68,29 +59,6 @@ pub fn has_address(edit tx: Tx, seller: Seller, customer_id: Int, email: Email) 
     "select email from {access.buyers(seller)} where id = {customer_id} and email is not null"
   )
   stored_form(row.required(kept)) == stored_form(email)
-}
-
-// Returns a page of these rows or, given an address, of those that have its customer's id. A known
-// customer stays known, so its two statements don't need a snapshot, which would slow every list.
-pub inline fn page_by_customer<R: Row + Owned, T: sql.Named>(
-  user: User,
-  customer_email: Email?,
-  rows: sql.Rows<T>,
-  wanted: db.PageRequest,
-) -> Page<R> {
-  email = customer_email else return db.page<R>(rows, "id", wanted)
-  known = access.known_customers(user)
-
-  // The address is in a subquery, or Postgres would plan by how often others have sold to it.
-  id = db.one<Int>("select id from {known} where email = (select {stored_form(email)}) limit 1")
-
-  // This refuses a bad `after`, which has to come before the 404. With no id, it matches no row.
-  page = db.page<R>(rows.where("customer_id = {id}"), "id", wanted)
-  if id is none {
-    fail error.new(404, "no customer was found for that address", code: "unknown_customer")
-  }
-
-  page
 }
 
 data Filter is http.Query { email: Email? = none }

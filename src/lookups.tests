@@ -2,7 +2,6 @@
 import keys
 import sql
 import tasks
-import unicode
 import server/db { Schema }
 import server/scenarios { Reply, anonymous }
 import server/test_db
@@ -10,7 +9,8 @@ import ./database
 import ./main
 import ./scenes {
   Person, add_bundle, add_customer, add_plugin, add_reseller, by_address, cancel_title, check_out,
-  column, developer, is_unknown_customer, refund, refuses_field, sell, test_keys, with_server,
+  column, developer, has_no_items, is_unknown_customer, references_in, refund, refunds_in,
+  refuses_field, sell, test_keys, with_server,
 }
 
 with scenarios
@@ -19,7 +19,7 @@ with Keys, keys.KeyChecks = test_keys()
 const lists: List<Text> = ["/purchases", "/refunds"]
 
 // The plugins' ids. Only T is promised.
-const a = 1
+pub const a = 1
 const t = 2
 
 // The purchases' ids.
@@ -28,7 +28,7 @@ const s2 = 2
 const d1 = 3
 
 // The scene is given Shop and Ann.
-fn with_sales(scene: fn(Person, Person)) {
+pub fn with_sales(scene: fn(Person, Person)) {
   with_server(() => {
     expect add_plugin("A", 10_000) == a and add_plugin("T", 10_000, :promised) == t
     (shop, ann) = (add_reseller("shop"), add_customer("ann"))
@@ -39,30 +39,17 @@ fn with_sales(scene: fn(Person, Person)) {
   })
 }
 
-fn references(reply: Reply) -> List<Text> {
-  List.filled_by(reply.int_at("items.size"), i => reply.text_at("items.{i}.reference"))
-}
-
-// Returns each refund's purchase and cents.
-fn refunds_in(reply: Reply) -> List<(Int, Int)> {
-  List.filled_by(reply.int_at("items.size"), i => {
-    (reply.int_at("items.{i}.purchase_id"), reply.int_at("items.{i}.cents"))
-  })
-}
-
-fn has_no_items(reply: Reply) -> Bool { reply.status() == 200 and reply.int_at("items.size") == 0 }
-
 // ## What's found
 
 test "an address finds those of its customer's purchases that the caller may see" {
   with_sales((shop, ann) => {
     anns = by_address("/purchases", ann.email)
-    expect references(developer().get(anns)) == ["S1", "D1"]
-    expect references(ann.client.get(anns)) == ["S1", "D1"]
-    expect references(shop.client.get(anns)) == ["S1"]
+    expect references_in(developer().get(anns)) == ["S1", "D1"]
+    expect references_in(ann.client.get(anns)) == ["S1", "D1"]
+    expect references_in(shop.client.get(anns)) == ["S1"]
 
     bos = shop.client.get(by_address("/purchases", "bo@example.com"))
-    expect references(bos) == ["S2"]
+    expect references_in(bos) == ["S2"]
     expect bos.body == shop.client.get("/purchases?reference=S2").body
   })
 }
@@ -71,24 +58,14 @@ test "a customer's purchases are paged, and have to match the other filters" {
   with_sales((_, ann) => {
     anns = by_address("/purchases", ann.email)
     first = developer().get("{anns}&limit=1")
-    expect references(first) == ["S1"]
-    expect references(developer().get("{anns}&limit=1&after={first.text_at("next")}")) == ["D1"]
+    expect references_in(first) == ["S1"]
+    expect references_in(developer().get("{anns}&limit=1&after={first.text_at("next")}")) == ["D1"]
 
     bo_id = developer().get("/purchases/{s2}").int_at("customer_id")
-    expect references(developer().get("{anns}&reference=D1")) == ["D1"]
-    expect references(developer().get("{anns}&customer_id={ann.id}")) == ["S1", "D1"]
+    expect references_in(developer().get("{anns}&reference=D1")) == ["D1"]
+    expect references_in(developer().get("{anns}&customer_id={ann.id}")) == ["S1", "D1"]
     expect has_no_items(developer().get("{anns}&reference=S2"))
     expect has_no_items(developer().get("{anns}&customer_id={bo_id}"))
-  })
-}
-
-test "capitals and the way that an accent is written don't matter, but a plus does" {
-  with_sales((shop, ann) => {
-    _ = sell(shop.client, "zo\u{eb}@example.com", "S3", [a], 10_000)
-    _ = sell(shop.client, "ann+shop@example.com", "S4", [a], 10_000)
-    expect references(shop.client.get(by_address("/purchases", "ZOE\u{308}@EXAMPLE.COM"))) == ["S3"]
-    expect references(shop.client.get(by_address("/purchases", "ann+shop@example.com"))) == ["S4"]
-    expect references(developer().get(by_address("/purchases", ann.email))) == ["S1", "D1"]
   })
 }
 
@@ -125,58 +102,8 @@ test "a reseller still finds a customer whose only sale is refunded" {
   with_sales((shop, _) => {
     expect refund(shop.client, s2).status() == 200
     sales = shop.client.get(by_address("/purchases", "bo@example.com"))
-    expect references(sales) == ["S2"] and sales.is_time_near("items.0.refunded_at", 0s)
+    expect references_in(sales) == ["S2"] and sales.is_time_near("items.0.refunded_at", 0s)
     expect refunds_in(shop.client.get(by_address("/refunds", "bo@example.com"))) == [(s2, 8_000)]
-  })
-}
-
-test "a seller finds a sale and its refund by the address that they reported, however odd" {
-  with_sales((shop, _) => {
-    longest = "{"é".repeat(32)}@{"{"d".repeat(61)}.".repeat(3)}com"
-    expect longest.size == 254
-
-    for email in [
-      longest,
-      "{"İ".repeat(32)}@example.com",  // In lower case, it's longer than an address may be.
-      "ΝΊΚΟΣ@BÜCHER.example",
-      "o'b&limit=1#?/%41@example.com",
-      shop.email,
-    ] {
-      id = sell(shop.client, email, email.first_bytes(99), [a], 7).int_at("id")
-      expect refund(shop.client, id).status() == 200
-      expect column(shop.client.get(by_address("/purchases", email)), "items", "id") == [id]
-      expect refunds_in(shop.client.get(by_address("/refunds", email))) == [(id, 7)]
-    }
-  })
-}
-
-test "a long address finds its customer with its accents apart, on every route that takes one" {
-  with_sales((_, _) => {
-    for name in ["αλεξάνδρα.παπακωνσταντινοπούλου", "대한민국음악제작소"] {
-      expect name.size <= 64 and unicode.nfd(name).size > 64
-      apart = unicode.nfd("{name}@example.com")
-      id = sell(developer(), "{name}@example.com", name, [a], 10_000).int_at("customer_id")
-
-      expect references(developer().get(by_address("/purchases", apart))) == [name]
-      expect has_no_items(developer().get(by_address("/refunds", apart)))
-      found = developer().get("/accounts?email={apart.percent_encode()}")
-      expect column(found, "items", "id") == [id]
-      expect scenes.is_conflict(scenes.add_account(apart, "customer"), "email_taken")
-      expect sell(developer(), apart, "{name} 2", [a], 10_000).int_at("customer_id") == id
-    }
-  })
-}
-
-fn sell_to(name: Str) -> Reply { sell(developer(), "{name}@example.com", name, [a], 10_000) }
-
-test "an address is short enough if it fits as it's sent, or as it's kept" {
-  with_sales((_, _) => {
-    id = sell_to("e\u{301}".repeat(32)).int_at("customer_id")
-    expect sell_to("\u{e9}".repeat(32)).int_at("customer_id") == id
-    expect sell_to("\u{130}".repeat(32)).status() == 201
-    for name in ["e\u{301}".repeat(33), "\u{e9}".repeat(33), "a".repeat(65)] {
-      expect refuses_field(sell_to(name), "customer_email")
-    }
   })
 }
 
@@ -196,7 +123,7 @@ test "a reseller finds those they sold to before their customers were listed, an
     """
   test_db.run(main.main, older, inserts: [rows], () => {
     shop = scenes.with_token("shop", developer().post("/accounts/2/token", "").text_at("token"))
-    expect references(shop.get(by_address("/purchases", "ann@example.com"))) == ["S1", "S2"]
+    expect references_in(shop.get(by_address("/purchases", "ann@example.com"))) == ["S1", "S2"]
     expect is_unknown_customer(shop.get(by_address("/purchases", "bo@example.com")))
     expect scenes.is_conflict(sell(shop, "ann@example.com", "S1", [a], 0), "reference_taken")
   })
@@ -213,7 +140,7 @@ test "a lookup that races a customer's first sale finds the sale, or no customer
           caller = if turn % 2 == 0 { developer() } else { shop.client }
           var found = caller.get(by_address("/purchases", email))
           while is_unknown_customer(found) { found = caller.get(by_address("/purchases", email)) }
-          expect references(found) == [email]
+          expect references_in(found) == [email]
         }
       })
     }

@@ -6,8 +6,9 @@ import server/http
 import server/owned
 import server/verbs { Verbs }
 import ./access { Seller, User }
-import ./accounts { Email }
+import ./addresses { Email }
 import ./ledger { Refund }
+import ./lookups
 import ./money { Cents }
 
 pub fn add_routes(edit router: http.Router<Text>) {
@@ -60,7 +61,7 @@ fn list_refunds(user: User, filter: Filter, paging: owned.Wanted<100>) -> Page<R
     rows = rows.where(if is_paid { "paid_at is not null" } else { "paid_at is null" })
   }
 
-  page: Page<Refund> = accounts.page_by_customer(user, filter.customer_email, rows, paging.page())
+  page: Page<Refund> = lookups.page_by_customer(user, filter.customer_email, rows, paging.page())
   Page { items: page.items.map(refund => view_of(refund, user)), next: page.next }
 }
 

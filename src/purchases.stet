@@ -10,9 +10,11 @@ import server/row
 import server/row_ids { Id }
 import server/verbs { Verbs }
 import ./access { Purchases, Seller, User }
-import ./accounts { Email }
+import ./accounts
+import ./addresses { Email }
 import ./ledger
 import ./lines { Line, State }
+import ./lookups
 import ./money { Cents }
 import ./plugins { PluginIds }
 import ./titles { Share }
@@ -242,7 +244,7 @@ fn list_purchases(user: User, filter: Filter, paging: owned.Wanted<100>) -> Page
   }
 
   if filter.reference is some(reference) { rows = rows.where("reference = {reference}") }
-  page: Page<Purchase> = accounts.page_by_customer(user, filter.customer_email, rows, paging.page())
+  page: Page<Purchase> = lookups.page_by_customer(user, filter.customer_email, rows, paging.page())
   Page { items: page.items.map(purchase => purchase.view_for(user)), next: page.next }
 }
 

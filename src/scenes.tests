@@ -95,6 +95,21 @@ pub fn column(reply: Reply, list: Str, field: Str) -> List<Int> {
   List.filled_by(reply.int_at("{list}.size"), i => reply.int_at("{list}.{i}.{field}"))
 }
 
+pub fn references_in(reply: Reply) -> List<Text> {
+  List.filled_by(reply.int_at("items.size"), i => reply.text_at("items.{i}.reference"))
+}
+
+// Returns each refund's purchase and cents.
+pub fn refunds_in(reply: Reply) -> List<(Int, Int)> {
+  List.filled_by(reply.int_at("items.size"), i => {
+    (reply.int_at("items.{i}.purchase_id"), reply.int_at("items.{i}.cents"))
+  })
+}
+
+pub fn has_no_items(reply: Reply) -> Bool {
+  reply.status() == 200 and reply.int_at("items.size") == 0
+}
+
 // Returns the ids of the plugins that a customer has.
 pub fn library(customer: Person) -> List<Int> {
   column(customer.client.get("/customers/{customer.id}/plugins"), "plugins", "id")
