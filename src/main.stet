@@ -15,7 +15,6 @@ import ./completions
 import ./customers
 import ./database
 import ./inputs
-import ./payouts
 import ./plugins
 import ./promises
 import ./purchases
@@ -48,7 +47,6 @@ fn add_routes(edit router: http.Router<Text>) {
   purchases.add_routes(edit router)
   customers.add_routes(edit router)
   refunds.add_routes(edit router)
-  payouts.add_routes(edit router)
   promises.add_routes(edit router)
   completions.add_routes(edit router)
   router.health("/healthz", () => true)
