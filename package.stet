@@ -11,4 +11,4 @@ limits src/main.stet
   nobody may use db.unchecked
 
   // A customer's history is read in one place, which only they and the developer get past.
-  only src/customers may use src/ledger.lines_of_customer, src/ledger.lines_covering, src/ledger.lines_toward
+  only src/customers may use src/ledger.sources_toward, src/ledger.lines_covering, src/ledger.first_sources_toward

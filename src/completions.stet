@@ -31,13 +31,13 @@ fn already_owned() -> error.Error {
   error.conflict("the customer has all of that bundle", code: "nothing_missing")
 }
 
-fn quote_from(history: [Source], bundle_price: Cents, included: [Title]) -> Quote {
+fn quote_from(sources: [Source], bundle_price: Cents, included: [Title]) -> Quote {
   claim if succeeds { is_within_limit(result.credits) }
 
   // Nobody is said to have a bundle unless they've bought something in it.
   claim before already_owned() {
     any title in included {
-      any source in history { lines.covers(source.line, title.id) }
+      any source in sources { lines.covers(source.line, title.id) }
     }
   }
 
@@ -45,7 +45,7 @@ fn quote_from(history: [Source], bundle_price: Cents, included: [Title]) -> Quot
     fail error.conflict("that bundle has no plugins, so it isn't for sale", code: "bundle_empty")
   }
 
-  offer = pricing.quote(bundle_price, included, history) else fail already_owned()
+  offer = pricing.quote(bundle_price, included, sources) else fail already_owned()
   if offer.credits.count(credit => credit.cents > 0) > max_credited_lines {
     fail error.conflict("that would take credit from too many lines", code: "too_many_lines")
   }
@@ -66,10 +66,10 @@ fn quote_for(
   included = plugins.find_titles(edit tx, bundle.plugin_ids)
 
   // One line over the limit is enough to refuse it, however long the history is.
-  enough = customer.lines_toward(edit tx, bundle.plugin_ids, max_credited_lines + 1)
+  enough = customer.first_sources_toward(edit tx, bundle.plugin_ids, max_credited_lines + 1)
   offer = quote_from(enough, bundle.price_cents, included)
   if not lists_every_line { return offer }
-  quote_from(customer.history(edit tx, bundle.plugin_ids), bundle.price_cents, included)
+  quote_from(customer.sources_toward(edit tx, bundle.plugin_ids), bundle.price_cents, included)
 }
 
 // A quote reserves nothing.
@@ -111,7 +111,7 @@ fn complete(developer: Developer, edit tx: Tx, id: Int, new: NewCompletion) -> C
   claim before ledger.add_credits(_, _, _, taken) { is_within_limit(taken.credits) }
 
   // Nothing bounds a history, and other sales may be waiting.
-  claim ledger.lines_of_customer never called
+  claim ledger.sources_toward never called
 
   if new.plugin_ids is some(named) and named.is_empty() {
     fail error.bad_request("a sale needs a plugin")

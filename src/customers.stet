@@ -24,16 +24,21 @@ pub fn find(edit tx: Tx, user: User, customer_id: Int) -> Customer {
   Customer { id: error.found(id) }
 }
 
-pub fn Customer.history(self, edit tx: Tx, plugin_ids: [Int]) -> List<Source> {
-  ledger.lines_of_customer(edit tx, @id, plugin_ids)
+pub fn Customer.sources_toward(self, edit tx: Tx, plugin_ids: [Int]) -> List<Source> {
+  ledger.sources_toward(edit tx, @id, plugin_ids)
 }
 
 pub fn Customer.lines_covering(self, edit tx: Tx) -> List<Line> {
   ledger.lines_covering(edit tx, @id)
 }
 
-pub fn Customer.lines_toward(self, edit tx: Tx, plugin_ids: [Int], most: Int) -> List<Source> {
-  ledger.lines_toward(edit tx, @id, plugin_ids, most)
+pub fn Customer.first_sources_toward(
+  self,
+  edit tx: Tx,
+  plugin_ids: [Int],
+  most: Int,
+) -> List<Source> {
+  ledger.first_sources_toward(edit tx, @id, plugin_ids, most)
 }
 
 data Library is Json { plugins: List<Plugin> }

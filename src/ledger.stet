@@ -23,7 +23,8 @@ fn holdings() -> sql.Rows<Credits> {
     """)
 }
 
-fn all_lines() -> sql.Rows<Line> {
+// Each line, with how much of its share is credited and how much has been refunded.
+fn lines_with_totals() -> sql.Rows<Line> {
   """
     select line.id, line.purchase_id, purchase.customer_id, line.plugin_id, plugin.status,
       line.share_cents, purchase.refunded_at is not null as is_purchase_refunded,
@@ -40,6 +41,10 @@ fn all_lines() -> sql.Rows<Line> {
 // One checkout can add thousands of credits to a small table, and Postgres takes a while to notice.
 // Meanwhile it may scan them all for each line, or compile even a sale's query. This turns both off
 // until the transaction ends.
+//
+// A pub function begins with this if it reads or writes the credits of one purchase or customer, as
+// `lines_with_totals` does for each line. The others touch no credit, or go through every sale of a
+// title, for which a scan may be the best plan.
 fn steady_plans(edit tx: Tx) {
   _ = tx.one<Text>(
     "select set_config('enable_seqscan', 'off', true) || set_config('jit', 'off', true)"
@@ -48,7 +53,7 @@ fn steady_plans(edit tx: Tx) {
 
 pub fn lines_of_purchase(edit tx: Tx, purchase_id: Int) -> List<Line> {
   steady_plans(edit tx)
-  tx.all<Line>("select * from {all_lines()} where purchase_id = {purchase_id} order by id")
+  tx.all<Line>("select * from {lines_with_totals()} where purchase_id = {purchase_id} order by id")
 }
 
 pub fn plugins_of_purchase(edit tx: Tx, purchase_id: Int) -> Set<Int> {
@@ -61,7 +66,7 @@ pub fn plugins_of_purchase(edit tx: Tx, purchase_id: Int) -> Set<Int> {
 pub fn lines_paying_for(edit tx: Tx, purchase_id: Int) -> List<Line> {
   steady_plans(edit tx)
   tx.all<Line>("""
-    select * from {all_lines()}
+    select * from {lines_with_totals()}
     where id in (
       select id from {access.all_lines()} where purchase_id = {purchase_id}
       union select line_id from {access.all_credits()} where purchase_id = {purchase_id})
@@ -82,20 +87,20 @@ fn upgraded_by(edit tx: Tx, customer_id: Int, plugin_ids: [Int]) -> List<Int> {
 
 // The holders are a `filter`, so that Postgres can't plan to read all of their credits for each
 // line.
-fn all_sources(upgraded_ids: [Int]) -> sql.Rows<Source> {
+fn lines_as_sources(upgraded_ids: [Int]) -> sql.Rows<Source> {
   """
     select *, (
       select coalesce(sum(held_cents) filter (where purchase_id = any({upgraded_ids})), 0)
       from {access.all_credits()} where line_id = whole.id and held_cents > 0)::bigint
       as carriable_cents
-    from {all_lines()} whole
+    from {lines_with_totals()} whole
     """
 }
 
-// All of them, oldest first, as a bundle of these plugins sees them.
-pub fn lines_of_customer(edit tx: Tx, customer_id: Int, plugin_ids: [Int]) -> List<Source> {
+// All of a customer's lines, oldest first, as a bundle of these plugins sees them.
+pub fn sources_toward(edit tx: Tx, customer_id: Int, plugin_ids: [Int]) -> List<Source> {
   steady_plans(edit tx)
-  sources = all_sources(upgraded_by(edit tx, customer_id, plugin_ids))
+  sources = lines_as_sources(upgraded_by(edit tx, customer_id, plugin_ids))
   tx.all<Source>("select * from {sources} where customer_id = {customer_id} order by id")
 }
 
@@ -112,7 +117,7 @@ fn unrefunded_lines(customer_id: Int) -> sql.Rows<Lines> {
 pub fn lines_covering(edit tx: Tx, customer_id: Int) -> List<Line> {
   steady_plans(edit tx)
   tx.all<Line>("""
-    select * from {all_lines()}
+    select * from {lines_with_totals()}
     where id = any(array(
       select unnest(array[min(id), max(id)]) from {unrefunded_lines(customer_id)}
       group by plugin_id))
@@ -123,10 +128,15 @@ pub fn lines_covering(edit tx: Tx, customer_id: Int) -> List<Line> {
 // The first `most` lines that have cents to give toward a bundle of these plugins, along with
 // `lines_covering`, oldest first. A quote that takes credit from no more than `most` comes to the
 // same amounts from these as from the whole history.
-pub fn lines_toward(edit tx: Tx, customer_id: Int, plugin_ids: [Int], most: Int) -> List<Source> {
+pub fn first_sources_toward(
+  edit tx: Tx,
+  customer_id: Int,
+  plugin_ids: [Int],
+  most: Int,
+) -> List<Source> {
   steady_plans(edit tx)
   upgraded_ids = upgraded_by(edit tx, customer_id, plugin_ids)
-  sources = all_sources(upgraded_ids)
+  sources = lines_as_sources(upgraded_ids)
 
   // The ids are sorted first, so that no line's credits are added up once there are enough.
   var found = tx.all<Source>("""
@@ -154,7 +164,7 @@ pub const batch_size = 50_000
 // A title can have more lines than fit in a request's memory, so this returns just the next batch.
 pub fn lines_of_plugin(edit tx: Tx, _: Developer, plugin_id: Int, after_id: Int) -> List<Line> {
   tx.all<Line>("""
-    select * from {all_lines()} where plugin_id = {plugin_id} and id > {after_id}
+    select * from {lines_with_totals()} where plugin_id = {plugin_id} and id > {after_id}
     order by id limit {batch_size}
     """)
 }
@@ -189,7 +199,7 @@ pub fn promises(_: Developer) -> sql.Rows<Promise> {
     select plugin.id as plugin_id, plugin.name,
       count(sold.id) filter (where not sold.is_purchase_refunded) as lines,
       coalesce(sum(sold.share_cents - sold.refunded_cents), 0)::bigint as paid_cents
-    from {access.plugins()} left join {all_lines()} sold on sold.plugin_id = plugin.id
+    from {access.plugins()} left join {lines_with_totals()} sold on sold.plugin_id = plugin.id
     where plugin.status = 'promised'
     group by plugin.id, plugin.name
     """

@@ -169,7 +169,7 @@ fn Model.sell(edit self, seller: Person, customer: Person, plugins: List<Int>, p
 fn quote_from_few(customer_id: Int, bundle: Bundle, most: Int) -> pricing.Quote? {
   with db.Pool = db.new_pool(), db.Db = test_db.of_scene() {
     db.snapshot(tx => {
-      loaded = ledger.lines_toward(edit tx, customer_id, bundle.plugins, most)
+      loaded = ledger.first_sources_toward(edit tx, customer_id, bundle.plugins, most)
       pricing.quote(bundle.price, catalog.find_titles(edit tx, bundle.plugins), loaded)
     })
   }

@@ -46,8 +46,8 @@ spec fn counts(source: Source, bundle: [Title]) -> Bool {
     and any title in bundle { title.id == source.line.plugin_id }
 }
 
-spec fn is_missing(title: Title, history: [Source]) -> Bool {
-  not (any source in history { lines.covers(source.line, title.id) })
+spec fn is_missing(title: Title, sources: [Source]) -> Bool {
+  not (any source in sources { lines.covers(source.line, title.id) })
 }
 
 spec fn free(line: Line) -> Int {
@@ -79,14 +79,16 @@ spec fn are_distinct(parts: [Share]) -> Bool {
   }
 }
 
-// `history` is all of the customer's lines, oldest first. Returns none if they have every title.
-pub fn quote(bundle_price: Cents, bundle: [Title], history: [Source]) -> Quote? {
-  spec counted = history.filter(source => counts(source, bundle))
+// Returns none if the customer has every title. `sources` are their lines, oldest first. A checkout
+// passes just those that show what they have and the first that have cents to give, so its quote
+// may not list a line that gives nothing.
+pub fn quote(bundle_price: Cents, bundle: [Title], sources: [Source]) -> Quote? {
+  spec counted = sources.filter(source => counts(source, bundle))
   spec value = counted.sum(source => usable(source))
-  spec lacking = bundle.filter(title => is_missing(title, history))
+  spec lacking = bundle.filter(title => is_missing(title, sources))
 
   claim (result is none) == every title in bundle {
-    any source in history { lines.covers(source.line, title.id) }
+    any source in sources { lines.covers(source.line, title.id) }
   }
 
   claim if result is some(offer) {
@@ -147,13 +149,13 @@ pub fn quote(bundle_price: Cents, bundle: [Title], history: [Source]) -> Quote? 
       or every i in 0..bundle.size { offer.shares[i].cents <= unpaid(parts[i], offer.credits) }
   }
 
-  owned = lines.owned_plugins(history.map(source => source.line))
+  owned = lines.owned_plugins(sources.map(source => source.line))
   missing = bundle.filter(title => not owned.has(title.id))
   prove missing == lacking
   if missing.is_empty() { return none }
-  prove is_missing(missing[0], history) and bundle.has(missing[0])
+  prove is_missing(missing[0], sources) and bundle.has(missing[0])
 
-  counting = history.filter(source => {
+  counting = sources.filter(source => {
     line = source.line
     (line.is_active() or (source.carriable_cents > 0 and line.status is not :canceled))
       and bundle.any(title => title.id == line.plugin_id)

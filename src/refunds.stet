@@ -35,7 +35,7 @@ data Unwound is Json {
 
 fn refund_purchase(seller: Seller, edit tx: Tx, id: Int) -> Unwound {
   // Nothing bounds a history, which can go on growing after the purchase.
-  claim ledger.lines_of_customer never called
+  claim ledger.sources_toward never called
 
   sales = access.sales(seller)
   purchase = error.found(tx.find<Purchase>(sales, id))
