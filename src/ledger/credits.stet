@@ -17,25 +17,36 @@ fn new_credit(purchase_id: Int, line_id: Int, cents: Cents, source_id: Int?) -> 
 
 data Holding is Row { id: Int, line_id: Int, held_cents: Cents }
 
-// Moves the cents that a quote counted to the customer's new completion. Each line's credits are
-// added in the order that it gave them, which is the order that they'll be carried on in.
+// Moves the cents that a quote counted to the customer's new completion.
 pub fn add_credits(edit tx: Tx, customer_id: Int, purchase_id: Int, offer: pricing.Quote) {
   steady_plans(edit tx)
-  used = offer.credits.filter(credit => credit.cents > 0)
+  held = holdings_to_carry(edit tx, customer_id, offer)
+  added = divide_credits(purchase_id, offer.credits, held)
+  _ = tx.insert_all(access.all_credits(), added)
+  recount_held(edit tx, added.filter_map(credit => credit.source_id))
+}
+
+// The credits that hold a quote's carried cents now, with the oldest completion's first.
+fn holdings_to_carry(edit tx: Tx, customer_id: Int, offer: pricing.Quote) -> List<Holding> {
   upgraded_ids = upgraded_by(edit tx, customer_id, offer.shares.map(share => share.plugin_id))
-  carried_from = used.filter(credit => credit.carried_cents > 0).map(credit => credit.line_id)
-  held_by_line = tx.all<Holding>("""
+  line_ids = offer.credits.filter(credit => credit.carried_cents > 0).map(credit => credit.line_id)
+  tx.all<Holding>("""
     select id, line_id, held_cents from {access.all_credits()}
-    where line_id = any({carried_from}) and held_cents > 0 and purchase_id = any({upgraded_ids})
+    where line_id = any({line_ids}) and held_cents > 0 and purchase_id = any({upgraded_ids})
     order by purchase_id, id
     """)
-    .group_by(holding => holding.line_id)
+}
 
+// Returns a credit for each place that the quoted cents come from: a line's holdings in turn, and
+// then its free cents. That's also the order that they'll be carried on in.
+fn divide_credits(purchase_id: Int, quoted: [pricing.Credit], held: [Holding]) -> List<NewCredit> {
+  held_by_line = held.group_by(holding => holding.line_id)
   var added = List<NewCredit>()
-  for credit in used {
-    if held_by_line.get(credit.line_id) is some(held) {
-      for i, cents in pricing.draw_held(credit.carried_cents, held.map(each => each.held_cents)) {
-        added.push(new_credit(purchase_id, credit.line_id, cents, held[i].id))
+  for credit in quoted {
+    if held_by_line.get(credit.line_id) is some(givers) {
+      amounts = pricing.draw_held(credit.carried_cents, givers.map(giver => giver.held_cents))
+      for i, cents in amounts {
+        added.push(new_credit(purchase_id, credit.line_id, cents, givers[i].id))
       }
     }
 
@@ -43,8 +54,7 @@ pub fn add_credits(edit tx: Tx, customer_id: Int, purchase_id: Int, offer: prici
   }
 
   added.retain(credit => credit.cents > 0)
-  _ = tx.insert_all(access.all_credits(), added)
-  recount_held(edit tx, added.filter_map(credit => credit.source_id))
+  added
 }
 
 // Has each of these unrefunded credits hold all of its cents that no later one does.
