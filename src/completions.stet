@@ -12,7 +12,10 @@ import ./lines
 import ./money { Cents }
 import ./plugins { PluginIds }
 import ./pricing { Credit, Quote, Source }
-import ./purchases { NewPurchase, Purchase, Receipt, Reference }
+import ./purchases { Purchase }
+import ./receipts { Receipt }
+import ./references { Reference }
+import ./sales { NewPurchase }
 import ./titles { Title }
 
 pub fn add_routes(edit router: http.Router<Text>) {
@@ -121,8 +124,8 @@ fn complete(developer: Developer, edit tx: Tx, id: Int, new: NewCompletion) -> C
   customer = customers.find(edit tx, user, id)
 
   // A repeat would otherwise be told that nothing is missing, as if it had never been sold.
-  if purchases.find_by_reference(edit tx, user, new.reference) is some(earlier) {
-    fail purchases.used_reference(new.repeats(edit tx, id, earlier))
+  if references.find_purchase(edit tx, user, new.reference) is some(earlier) {
+    fail references.already_used(new.repeats(edit tx, id, earlier))
   }
 
   offer = quote_for(edit tx, customer, new.bundle_id)
@@ -137,7 +140,7 @@ fn complete(developer: Developer, edit tx: Tx, id: Int, new: NewCompletion) -> C
     fail error.conflict("that isn't the price now, so get a new quote", code: "price_changed")
   }
 
-  purchase = purchases.record(edit tx, access.all_sales(developer), offer.shares, NewPurchase {
+  purchase = sales.record(edit tx, access.all_sales(developer), offer.shares, NewPurchase {
     customer_id: id,
     seller_id: access.developer_id,
     reference: new.reference,
@@ -147,5 +150,5 @@ fn complete(developer: Developer, edit tx: Tx, id: Int, new: NewCompletion) -> C
   })
 
   ledger.add_credits(edit tx, id, purchase.id.value, offer)
-  Created(purchases.receipt_for(edit tx, user, purchase))
+  Created(receipts.receipt_for(edit tx, user, purchase))
 }

@@ -19,6 +19,7 @@ import ./plugins
 import ./promises
 import ./purchases
 import ./refunds
+import ./sales
 
 // The routes that a customer or a reseller may call. access.stet says which rows each can reach.
 spec fn is_for_accounts(route: Str) -> Bool {
@@ -44,6 +45,7 @@ fn add_routes(edit router: http.Router<Text>) {
   accounts.add_routes(edit router)
   plugins.add_routes(edit router)
   bundles.add_routes(edit router)
+  sales.add_routes(edit router)
   purchases.add_routes(edit router)
   customers.add_routes(edit router)
   refunds.add_routes(edit router)
