@@ -9,8 +9,9 @@ import server/row
 import server/row_ids { Id }
 import server/verbs { Verbs }
 import ./access { Bundles, Developer, User }
+import ./labels { Label }
 import ./money { Cents }
-import ./plugins { Name, PluginIds }
+import ./plugins { PluginIds }
 import ./titles
 
 pub fn add_routes(edit router: http.Router<Text>) {
@@ -22,7 +23,7 @@ pub fn add_routes(edit router: http.Router<Text>) {
 
 pub data Bundle is Json, Row {
   id: Id<Bundles>,
-  name: Name,
+  name: Label,
   price_cents: Cents,
   plugin_ids: PluginIds,
 }
@@ -44,7 +45,7 @@ fn list_bundles(_: User, paging: owned.Wanted<100>) -> Page<Bundle> {
   db.page<Bundle>(all_bundles(), "id", paging.page())
 }
 
-data Details is Json { name: Name, price_cents: Cents, plugin_ids: PluginIds }
+data Details is Json { name: Label, price_cents: Cents, plugin_ids: PluginIds }
 
 fn create_bundle(developer: Developer, edit tx: Tx, new: Details) -> Created<Bundle> {
   id = row.required(tx.execute_one<Int>("""

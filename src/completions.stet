@@ -93,7 +93,10 @@ data NewCompletion {
 NewCompletion is Json { null_is_none = false }
 
 fn NewCompletion.repeats(self, edit tx: Tx, customer_id: Int, earlier: Purchase) -> Bool {
-  if @plugin_ids is some(named) and not earlier.is_for(edit tx, named) { return false }
+  if @plugin_ids is some(named) and not titles.are_same(earlier.plugin_ids(edit tx), named) {
+    return false
+  }
+
   earlier.customer_id == customer_id
     and earlier.bundle_id == some(@bundle_id)
     and earlier.paid_cents == @paid_cents
@@ -116,9 +119,7 @@ fn complete(developer: Developer, edit tx: Tx, id: Int, new: NewCompletion) -> C
   // Nothing bounds a history, and other sales may be waiting.
   claim ledger.sources_toward never called
 
-  if new.plugin_ids is some(named) and named.is_empty() {
-    fail error.bad_request("a sale needs a plugin")
-  }
+  if new.plugin_ids is some(named) { sales.require_a_plugin(named) }
 
   user = http.caller_of_staff(developer)
   customer = customers.find(edit tx, user, id)
@@ -129,7 +130,7 @@ fn complete(developer: Developer, edit tx: Tx, id: Int, new: NewCompletion) -> C
   }
 
   offer = quote_for(edit tx, customer, new.bundle_id)
-  if new.plugin_ids is some(named) and not offer.is_for(named) {
+  if new.plugin_ids is some(named) and not titles.are_same(offer.plugin_ids(), named) {
     fail error.conflict(
       "those aren't the bundle's titles now, so get a new quote",
       code: "bundle_changed",

@@ -9,6 +9,7 @@ import server/row
 import server/row_ids { Id }
 import server/verbs { Verbs }
 import ./access { Developer, Plugins, User }
+import ./labels { Label }
 import ./money { Cents }
 import ./titles { Status, Title }
 
@@ -19,12 +20,9 @@ pub fn add_routes(edit router: http.Router<Text>) {
   router.change("PATCH /plugins/:id", change_plugin)
 }
 
-pub type Name = Text
-  where not it.is_blank() and it.char_count() <= 200, "must be 1 to 200 characters"
+pub data Plugin is Json, Row { id: Id<Plugins>, name: Label, price_cents: Cents, status: Status }
 
-pub data Plugin is Json, Row { id: Id<Plugins>, name: Name, price_cents: Cents, status: Status }
-
-data NewPlugin is Json { name: Name, price_cents: Cents, status: Status }
+data NewPlugin is Json { name: Label, price_cents: Cents, status: Status }
 
 fn create_plugin(developer: Developer, edit tx: Tx, new: NewPlugin) -> Created<Plugin> {
   if new.status is :canceled {
@@ -47,7 +45,7 @@ fn list_plugins(_: User, filter: Filter, paging: owned.Wanted<100>) -> Page<Plug
 
 fn show_plugin(_: User, id: Int) -> Plugin { error.found(db.find<Plugin>(access.plugins(), id)) }
 
-data Details is Json { name: Name, price_cents: Cents }
+data Details is Json { name: Label, price_cents: Cents }
 
 // A new price only affects later sales, since each sale keeps the shares that it was given.
 fn change_plugin(developer: Developer, edit tx: Tx, id: Int, patch: http.Patch<Details>) -> Plugin {

@@ -33,11 +33,7 @@ pub data Quote is Json {
   missing_list_price_cents: Int,  // What those cost singly.
 }
 
-// Whether the quote is for just these titles, in any order.
-pub fn Quote.is_for(self, plugin_ids: [Int]) -> Bool {
-  @shares.all(share => plugin_ids.has(share.plugin_id))
-    and plugin_ids.all(id => @shares.any(share => share.plugin_id == id))
-}
+pub fn Quote.plugin_ids(self) -> List<Int> { @shares.map(share => share.plugin_id) }
 
 // A line counts if it's for one of the bundle's titles, and still stands or has cents to carry.
 spec fn counts(source: Source, bundle: [Title]) -> Bool {

@@ -11,7 +11,6 @@ import ./addresses { Email }
 import ./ledger
 import ./lookups
 import ./money { Cents }
-import ./plugins { PluginIds }
 import ./receipts { PurchaseView, Receipt }
 import ./references { Reference }
 
@@ -32,9 +31,9 @@ pub data Purchase is Row {
   refunded_at: Moment?,
 }
 
-// Whether it was sold with just these titles, in any order.
-pub fn Purchase.is_for(self, edit tx: Tx, plugin_ids: PluginIds) -> Bool {
-  ledger.plugins_of_purchase(edit tx, @id.value) == Set.of(plugin_ids)
+// The titles that it was sold with, including any that have since been canceled.
+pub fn Purchase.plugin_ids(self, edit tx: Tx) -> List<Int> {
+  ledger.plugins_of_purchase(edit tx, @id.value)
 }
 
 data Filter is http.Query {

@@ -2,11 +2,11 @@
 import error
 import server/db { Tx }
 import ./access { Seller, User }
+import ./labels { Label }
 import ./purchases { Purchase }
 
 // The seller's own order number. It keeps a sale that's reported twice from counting twice.
-pub type Reference = Text
-  where not it.is_blank() and it.char_count() <= 200, "must be 1 to 200 characters"
+pub type Reference = Label
 
 pub fn find_purchase(edit tx: Tx, seller: User, reference: Reference) -> Purchase? {
   tx.one<Purchase>("""

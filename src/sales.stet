@@ -22,6 +22,11 @@ pub fn add_routes(edit router: http.Router<Text>) { router.change("POST /purchas
 
 // ## What a reported sale and a checkout share
 
+// This isn't part of `PluginIds`, since a bundle may have none.
+pub fn require_a_plugin(plugin_ids: [Int]) {
+  if plugin_ids.is_empty() { fail error.bad_request("a sale needs a plugin") }
+}
+
 pub data NewPurchase {
   customer_id: Int,
   seller_id: Int,
@@ -70,7 +75,7 @@ data NewSale is Json {
 fn NewSale.repeats(self, edit tx: Tx, seller: Seller, earlier: Purchase) -> Bool {
   earlier.bundle_id is none
     and earlier.paid_cents == @paid_cents
-    and earlier.is_for(edit tx, @plugin_ids)
+    and titles.are_same(earlier.plugin_ids(edit tx), @plugin_ids)
     and accounts.has_address(edit tx, seller, earlier.customer_id, @customer_email)
 }
 
@@ -83,8 +88,7 @@ fn report_sale(seller: Seller, edit tx: Tx, new: NewSale) -> Created<Receipt> {
       and references.find_purchase(reference: new.reference) returned none
   }
 
-  if new.plugin_ids.is_empty() { fail error.bad_request("a sale needs a plugin") }
-
+  require_a_plugin(new.plugin_ids)
   shares = titles.share_out(new.paid_cents, plugins.find_titles(edit tx, new.plugin_ids))
 
   references.lock(edit tx, seller, new.reference)

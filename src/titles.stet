@@ -13,6 +13,13 @@ pub data Title is Row { id: Int, price_cents: Cents, status: Status }
 // An amount that's assigned to one title.
 pub data Share is Json { plugin_id: Int, cents: Cents }
 
+// Whether two lists have just the same titles, in any order.
+pub fn are_same(plugin_ids: [Int], other_ids: [Int]) -> Bool {
+  claim result == every id: Int { plugin_ids.has(id) == other_ids.has(id) }
+
+  Set.of(plugin_ids) == Set.of(other_ids)
+}
+
 // Whether `cents` is this title's part of `total`, to within a cent. That goes by the titles'
 // prices, or evenly if they're all free.
 pub spec fn is_part_for(title: Title, titles: [Title], total: Int, cents: Int) -> Bool {

@@ -28,7 +28,7 @@ pub fn add_credits(edit tx: Tx, customer_id: Int, purchase_id: Int, offer: prici
 
 // The credits that hold a quote's carried cents now, with the oldest completion's first.
 fn holdings_to_carry(edit tx: Tx, customer_id: Int, offer: pricing.Quote) -> List<Holding> {
-  upgraded_ids = upgraded_by(edit tx, customer_id, offer.shares.map(share => share.plugin_id))
+  upgraded_ids = upgraded_by(edit tx, customer_id, offer.plugin_ids())
   line_ids = offer.credits.filter(credit => credit.carried_cents > 0).map(credit => credit.line_id)
   tx.all<Holding>("""
     select id, line_id, held_cents from {access.all_credits()}

@@ -6,10 +6,8 @@ pub fn lines_of_purchase(edit tx: Tx, purchase_id: Int) -> List<Line> {
   tx.all<Line>("select * from {lines_with_totals()} where purchase_id = {purchase_id} order by id")
 }
 
-pub fn plugins_of_purchase(edit tx: Tx, purchase_id: Int) -> Set<Int> {
-  Set.of(
-    tx.all<Int>("select plugin_id from {access.all_lines()} where purchase_id = {purchase_id}")
-  )
+pub fn plugins_of_purchase(edit tx: Tx, purchase_id: Int) -> List<Int> {
+  tx.all<Int>("select plugin_id from {access.all_lines()} where purchase_id = {purchase_id}")
 }
 
 // The purchase's own lines, and those that it took credit from.
