@@ -18,6 +18,7 @@ import ./inputs
 import ./plugins
 import ./promises
 import ./purchases
+import ./quotes
 import ./refunds
 import ./sales
 
@@ -50,6 +51,7 @@ fn add_routes(edit router: http.Router<Text>) {
   customers.add_routes(edit router)
   refunds.add_routes(edit router)
   promises.add_routes(edit router)
+  quotes.add_routes(edit router)
   completions.add_routes(edit router)
   router.health("/healthz", () => true)
 }
