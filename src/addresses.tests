@@ -1,6 +1,5 @@
 import keys
 import sql
-import server/db { Schema }
 import server/scenarios { Reply }
 import server/test_db
 import ./database
@@ -81,8 +80,6 @@ test "every spelling of an address is stored alike" {
 }
 
 test "accounts that were stored in another spelling are still found" {
-  older = database.Migrations.steps[..26]  // Those before respell_addresses.
-
   // Accounts 3 and 4 have one address, and so do 5 and 6.
   accounts: Sql = """
     insert into account (role, email) values
@@ -91,7 +88,7 @@ test "accounts that were stored in another spelling are still found" {
       ('customer', 'ςς@example.com'), ('customer', 'σς@example.com'),
       ('reseller', 'νικος@example.com')
     """
-  test_db.run(main.main, older, inserts: [accounts], () => {
+  test_db.run(main.main, database.before_respelling, inserts: [accounts], () => {
     echo = add_plugin("Echo", 10_000)
     for (name, id) in [("νικος", 2), ("jose\u{301}", 4), ("σς", 5)] {
       sold = sell(developer(), "{name}@example.com", name, [echo], 10_000)

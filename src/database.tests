@@ -200,7 +200,6 @@ test "the database refuses to rewrite what has been recorded" {
 // Ann paid $100 for Echo. Purchases 2 and 3 each took $60 of it toward Echo and Tape, for $10 more,
 // and the first of those was refunded.
 fn with_older_completions(scene: fn()) {
-  older = database.Migrations.steps[..33]  // Those before credit could be carried.
   rows: Sql = """
     with ann as (insert into account (role, email) values ('customer', 'ann@example.com')),
       titles as (
@@ -215,7 +214,7 @@ fn with_older_completions(scene: fn()) {
       returned as (insert into refund (line_id, cents) values (3, 1000))
     insert into credit (purchase_id, line_id, cents) values (2, 1, 6000), (3, 1, 6000)
     """
-  test_db.run(main.main, older, inserts: [rows], scene)
+  test_db.run(main.main, database.before_upgrades, inserts: [rows], scene)
 }
 
 test "completions from before credit was carried keep their amounts, and can be upgraded" {

@@ -2,7 +2,6 @@
 import keys
 import sql
 import tasks
-import server/db { Schema }
 import server/scenarios { Reply, anonymous }
 import server/test_db
 import ./database
@@ -108,8 +107,6 @@ test "a reseller still finds a customer whose only sale is refunded" {
 }
 
 test "a reseller finds those they sold to before their customers were listed, and nobody else" {
-  older = database.Migrations.steps[..44]  // Those before index_purchase_by_parties.
-
   // Shop sold to Ann twice, and the developer to Bo.
   rows: Sql = """
     with people as (
@@ -121,7 +118,7 @@ test "a reseller finds those they sold to before their customers were listed, an
         values (3, 2, 'S1', 0), (3, 2, 'S2', 0), (4, 1, 'D1', 0))
     insert into line (purchase_id, plugin_id, share_cents) values (1, 1, 0), (2, 1, 0), (3, 1, 0)
     """
-  test_db.run(main.main, older, inserts: [rows], () => {
+  test_db.run(main.main, database.before_reseller_customers, inserts: [rows], () => {
     shop = scenes.with_token("shop", developer().post("/accounts/2/token", "").text_at("token"))
     expect references_in(shop.get(by_address("/purchases", "ann@example.com"))) == ["S1", "S2"]
     expect is_unknown_customer(shop.get(by_address("/purchases", "bo@example.com")))
