@@ -1,6 +1,6 @@
 import json
 import keys
-import server/scenarios { Reply, TestClient }
+import server/scenarios { TestClient }
 import server/test_db
 import ./scenes {
   add_bundle, refund, with_token, add_customer, add_plugin, add_reseller, cancel_title, developer,

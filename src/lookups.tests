@@ -2,7 +2,7 @@
 import keys
 import sql
 import tasks
-import server/scenarios { Reply, anonymous }
+import server/scenarios { anonymous }
 import server/test_db
 import ./database
 import ./main

@@ -1,9 +1,7 @@
 import keys
-import tasks
 import server/scenarios
 import ./scenes {
-  add_customer, add_plugin, add_reseller, column, developer, is_conflict, sell, test_keys,
-  with_server,
+  add_customer, add_plugin, add_reseller, column, developer, sell, test_keys, with_server,
 }
 
 with scenarios
