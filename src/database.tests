@@ -237,3 +237,50 @@ test "completions from before credit was carried keep their amounts, and can be 
     expect scenes.refund(developer(), 3).int_at("refunded_cents") == 7_000
   })
 }
+
+// ## What database.stet shows
+
+fn texts(query: Sql) -> List<Text> {
+  test_db.rows(query).map(row => row[0] else panic("the query gives no null")).sorted()
+}
+
+// Returns each column, constraint and index in a schema, apart from the rules' triggers and the
+// library's tables.
+fn definitions_in(schema: Str) -> List<Text> {
+  texts("""
+    select replace(relname || ': ' || definition, {schema} || '.', '')
+    from pg_class, lateral (
+      select concat_ws(' ', column_name, data_type, is_nullable, column_default)
+      from information_schema.columns where table_schema = {schema} and table_name = relname
+      union all select pg_get_constraintdef(oid) from pg_constraint
+      where conrelid = pg_class.oid and contype <> 't'
+      union all select pg_get_indexdef(indexrelid) from pg_index where indrelid = pg_class.oid
+    ) parts (definition)
+    where relnamespace::regnamespace::text = {schema} and relkind = 'r'
+      and not starts_with(relname, 'st_') and relname <> 'acted_once'
+    """)
+}
+
+test "the migrations lead to just the tables that database.stet shows" {
+  show =
+    db.step("show", "create schema shown; set search_path = shown; {tables}; reset search_path")
+  test_db.run(main.main, Migrations.steps + [show], () => {
+    expect definitions_in("shown").has("credit: held_cents bigint NO")
+    expect definitions_in("public") == definitions_in("shown")
+  })
+}
+
+const source: Str = embed "database.stet"
+
+test "the rules in force are just those that database.stet shows" {
+  shown =
+    source.lines().filter_map(line => line.strip_prefix("const ")).map(rest => copy rest.cut(' ').0)
+  with_server(() => {
+    // Each rule's triggers are named for it.
+    in_force = texts("""
+      select distinct substring(tgname from 'st_rule_(.*)_[0-9]+') from pg_trigger
+      where starts_with(tgname, 'st_rule_')
+      """)
+    expect in_force == shown.sorted()
+  })
+}
